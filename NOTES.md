@@ -1,0 +1,15 @@
+# Notes
+
+## Open questions
+- **What should a group do when another window lies between its members?** SPEC.md doesn't say what groups are for, and its left-to-right rule has no exception. So that rule wins: a group is drawn into the same row, but another window in that row can come between its members.
+- **Should previews grow when a window is closed?** "Gentler" is taken to mean that they don't, so that the next preview is still where the person was about to click. The caller arranges again to fill the screen.
+- **What if the captions and gaps alone don't fit?** "Every window gets a preview" and "never overlap" can't both hold then, so the call fails. It never leaves a window out.
+
+## Rules that must always hold
+1. Every window that I have open gets exactly one preview.
+2. A preview has its window's proportions, to the nearest pixel, and is never larger than life.
+3. No preview or caption overlaps another.
+4. Within a row, previews are in the left-to-right order of their windows' centers.
+5. Nothing is drawn outside the available area.
+6. When I close a window, the other previews keep their sizes, their order and their companions in a row.
+7. An arrow key takes me the way that it points, and the arrow keys reach every preview.
