@@ -1,0 +1,30 @@
+// Sizes and rectangles in whole pixels. x grows to the right, and y grows downward.
+
+// Window systems keep positions and sizes in 32 bits.
+const max_pixels = 2_147_483_647
+
+pub type Coordinate = Int where -max_pixels - 1 <= it <= max_pixels
+pub type Length = Int where 0 <= it <= max_pixels
+
+pub data Extent { width: Length, height: Length }
+
+pub data Rect { x: Coordinate, y: Coordinate, width: Length, height: Length }
+  where x + width <= max_pixels and y + height <= max_pixels
+
+pub fn Extent.new(width: Length, height: Length) -> Extent { Extent { width, height } }
+
+pub fn Extent.long_side(self) -> Length { max(@width, @height) }
+
+pub fn Rect.new(x: Coordinate, y: Coordinate, width: Length, height: Length) -> Rect {
+  require x + width <= max_pixels and y + height <= max_pixels
+
+  Rect { x, y, width, height }
+}
+
+pub fn Rect.extent(self) -> Extent { Extent(@width, @height) }
+pub fn Rect.right(self) -> Coordinate { @x + @width }
+pub fn Rect.bottom(self) -> Coordinate { @y + @height }
+
+// Centers are doubled, so that those half a pixel apart still compare correctly.
+pub fn doubled_center_x(rect: Rect) -> Int { 2 * rect.x + rect.width }
+pub fn doubled_center_y(rect: Rect) -> Int { 2 * rect.y + rect.height }

@@ -1,0 +1,22 @@
+// What a caller passes in.
+import ./geometry { Extent, Length, Rect }
+
+pub data Window {
+  // Any number that no other window in the overview has.
+  id: Int,
+  // Where the window really is.
+  frame: Rect,
+  // The room that its title needs, below the preview. Captions aren't scaled.
+  caption: Extent = Extent(0, 0),
+}
+
+pub data Options {
+  // The least space between two windows' previews or captions.
+  gap: Length = 24,
+  // The space between a preview and its own caption.
+  caption_gap: Length = 6,
+  // No preview's longer side is shrunk below this, unless the screen is so crowded that all are.
+  recognizable_size: Length = 160,
+  // If this is set, a caption is cut to this width or its preview's, whichever is greater.
+  trim_captions_to: Length? = none,
+}

@@ -1,0 +1,73 @@
+// Decides how large each preview is. One number, the zoom, sets all of their sizes: it's the longer
+// side of the largest window's preview.
+import ./geometry { Extent, Length }
+import ./input { Options, Window }
+import ./rules { is_miniature }
+
+pub type Zoom = Length where it >= 1
+
+// A preview with its caption below it, which has a size but no position yet.
+pub type Tile {
+  pub readonly window: Window,
+  pub readonly picture: Extent,
+  pub readonly caption: Extent,
+  pub readonly width: Length,
+  pub readonly height: Size,
+}
+  claim is_miniature(@picture.width, @picture.height, @window.frame)
+  claim @width >= @picture.width and @width >= @caption.width
+  claim @height >= @picture.height + @caption.height
+
+pub data Sizer { life_size: Zoom, options: Options }
+
+pub fn Sizer.new(windows: [Window], options: Options) -> Sizer {
+  var life_size: Zoom = 1
+  for window in windows {
+    life_size = max(life_size, window.frame.extent().long_side())
+  }
+
+  Sizer { life_size, options }
+}
+
+pub fn Sizer.tile(self, window: Window, zoom: Zoom) -> Tile {
+  claim result.window == window
+
+  real = window.frame.extent()
+  picture = shrink(real, @long_side(real.long_side(), zoom))
+  caption = @caption(window.caption, picture)
+  footer = if caption.height == 0 { 0 } else { @options.caption_gap + caption.height }
+  width = max(picture.width, caption.width)
+  Tile { window, picture, caption, width, height: picture.height + footer }
+}
+
+// All windows shrink by the same factor, but a small one stops at the recognizable size. It only
+// shrinks further once the largest has come down to that size too.
+fn Sizer.long_side(self, real: Length, zoom: Zoom) -> Length {
+  claim min(real, min(@options.recognizable_size, zoom)) <= result <= real
+  claim result >= min(real, 1)
+
+  least = @options.recognizable_size.clamp(1, zoom)
+  min(real, max(real * zoom / @life_size, least))
+}
+
+fn Sizer.caption(self, wanted: Extent, picture: Extent) -> Extent {
+  limit = @options.trim_captions_to else return wanted
+  Extent(min(wanted.width, max(limit, picture.width)), wanted.height)
+}
+
+fn shrink(real: Extent, long_side: Length) -> Extent {
+  if real.width >= real.height {
+    Extent(long_side, short_side(real.height, real.width, long_side))
+  } else {
+    Extent(short_side(real.width, real.height, long_side), long_side)
+  }
+}
+
+// Rounds to the nearest pixel, except that a thin window doesn't vanish.
+fn short_side(real_short: Length, real_long: Length, long_side: Length) -> Length {
+  require real_short <= real_long and long_side <= real_long
+  claim result <= real_short
+
+  if real_short == 0 { return 0 }
+  max(1, (real_short * long_side + real_long / 2) / real_long)
+}
