@@ -1,0 +1,101 @@
+// Pushes things apart along one axis, moving them as little as it can. It places the previews in a
+// row, and the rows on the screen.
+
+pub data Item { length: Size, wanted_start: Int }
+
+// A run of values that have all been replaced by their mean.
+type Pool { total: Int, count: Size, mean: Int }
+
+// Returns where each item starts. The items keep their order, are at least a gap apart, and lie
+// between 0 and `room` if they fit. Within those limits, the sum of their squared moves is the
+// least possible, apart from rounding.
+pub fn spread(items: [Item], room: Size, gap: Size) -> List<Int> {
+  claim result.size == items.size
+  claim every j in 0..items.size {
+    every i in 0..j { result[i] + items[i].length + gap <= result[j] }
+  }
+
+  claim if items.sum(item => item.length + gap) <= room + gap {
+    every i, item in items { 0 <= result[i] and result[i] + item.length <= room }
+  }
+
+  // Each item is shifted from where it would be if all were packed at the start. They stay apart
+  // as long as no shift is less than the one before it.
+  packed = packed_starts(items, gap)
+  slack = room + gap - packed[items.size]
+  shifts = nearest_rising(List.filled_by(items.size, i => items[i].wanted_start - packed[i]))
+  List.filled_by(items.size, i => packed[i] + max(0, min(shifts[i], slack)))
+}
+
+// The result has one more entry than there are items, for where another would start.
+fn packed_starts(items: [Item], gap: Size) -> List<Int> {
+  claim result.size == items.size + 1
+  claim result[items.size] == items.sum(item => item.length + gap)
+  claim every start in result { start >= 0 }
+  claim every j in 0..result.size {
+    every i in 0..j { result[i] + items[i].length + gap <= result[j] }
+  }
+
+  var starts: List<Int> = [0]
+  for at, item in items {
+    invariant starts.size == at + 1
+    invariant starts[at] == items[..at].sum(each => each.length + gap)
+    invariant every start in starts { start >= 0 }
+    invariant every j in 0..starts.size {
+      every i in 0..j { starts[i] + items[i].length + gap <= starts[j] }
+    }
+
+    starts.push(starts[at] + item.length + gap)
+  }
+
+  starts
+}
+
+// Isotonic regression, by pooling adjacent violators.
+fn nearest_rising(values: [Int]) -> List<Int> {
+  claim result.size == values.size
+  claim every j in 0..result.size {
+    every i in 0..j { result[i] <= result[j] }
+  }
+
+  pools = rising_pools(values)
+  var rising = List<Int>()
+  for at, pool in pools {
+    invariant rising.size == pools[..at].sum(each => each.count)
+    invariant every value in rising { at > 0 and value <= pools[at - 1].mean }
+    invariant every j in 0..rising.size {
+      every i in 0..j { rising[i] <= rising[j] }
+    }
+
+    rising.grow_by(pool.count, pool.mean)
+  }
+
+  rising
+}
+
+fn rising_pools(values: [Int]) -> List<Pool> {
+  claim result.sum(pool => pool.count) == values.size
+  claim every i in 1..result.size { result[i - 1].mean <= result[i].mean }
+
+  var pools = List<Pool>()
+  for at, value in values {
+    invariant pools.sum(each => each.count) == at
+    invariant every i in 1..pools.size { pools[i - 1].mean <= pools[i].mean }
+
+    var pool = Pool { total: value, count: 1, mean: value }
+    while pools.last() is some(before) and before.mean > pool.mean {
+      decreases pools.size
+      invariant pools.sum(each => each.count) + pool.count == at + 1
+      invariant every i in 1..pools.size { pools[i - 1].mean <= pools[i].mean }
+
+      pool.total += before.total
+      pool.count += before.count
+      pool.mean = pool.total.floor_div(pool.count)
+      _ = pools.pop()
+    }
+
+    pools.push(pool)
+  }
+
+  pools
+}
