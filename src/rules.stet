@@ -1,5 +1,6 @@
 // The terms that the package's claims are written in. They share no code with what they judge.
 import ./geometry { Rect }
+import ./preview { Preview }
 
 // Whether width by height is the real rectangle at life size or smaller. The shorter side is within
 // half a pixel of its exact share of the longer, or is 1 where it would have rounded to nothing.
@@ -16,4 +17,32 @@ pub spec fn is_miniature(width: Int, height: Int, real: Rect) -> Bool {
 spec fn is_rounded(side: Int, numerator: Int, denominator: Int) -> Bool {
   error = side * denominator - numerator
   -denominator <= 2 * error <= denominator or (side == 1 and error > 0)
+}
+
+pub spec fn is_inside(inner: Rect, outer: Rect) -> Bool {
+  outer.x <= inner.x
+    and inner.x + inner.width <= outer.x + outer.width
+    and outer.y <= inner.y
+    and inner.y + inner.height <= outer.y + outer.height
+}
+
+pub spec fn is_left_of(a: Rect, b: Rect, gap: Int) -> Bool { a.x + a.width + gap <= b.x }
+pub spec fn is_above(a: Rect, b: Rect, gap: Int) -> Bool { a.y + a.height + gap <= b.y }
+
+// Whether a's center is strictly to the left of b's.
+pub spec fn is_centered_left_of(a: Rect, b: Rect) -> Bool { a.width - b.width < 2 * (b.x - a.x) }
+
+// Whether a is read before b: it's earlier in the same row, or in a higher row.
+pub spec fn precedes(a: Preview, b: Preview, gap: Int) -> Bool {
+  if a.row == b.row {
+    is_left_of(a.bounds, b.bounds, gap) and not is_centered_left_of(b.window.frame, a.window.frame)
+  } else {
+    a.row < b.row and is_above(a.bounds, b.bounds, gap)
+  }
+}
+
+pub spec fn is_in_reading_order(previews: [Preview], gap: Int) -> Bool {
+  every j in 0..previews.size {
+    every i in 0..j { precedes(previews[i], previews[j], gap) }
+  }
 }

@@ -1,0 +1,42 @@
+// A window's home is the point in the area where a person would first look for it.
+import ./geometry { Length, Rect }
+import ./input { Window }
+
+// Maps the desktop, which is the box around all of the windows, into the area. Along each axis the
+// desktop is only moved or squeezed as far as it must be, so a window that's on a screen of the
+// area's size and place has its own center as its home.
+pub type Homes { across: Axis, down: Axis }
+
+type Axis { desktop_start: Int, desktop_length: Int, start: Int, length: Int }
+
+pub fn Homes.new(windows: [Window], area: Rect) -> Homes {
+  require not windows.is_empty()
+
+  first = windows[0].frame
+  var left = first.x, right = first.right(), top = first.y, bottom = first.bottom()
+  for window in windows {
+    left = min(left, window.frame.x)
+    right = max(right, window.frame.right())
+    top = min(top, window.frame.y)
+    bottom = max(bottom, window.frame.bottom())
+  }
+
+  Homes {
+    across: Axis(left, right - left, area.x, area.width),
+    down: Axis(top, bottom - top, area.y, area.height),
+  }
+}
+
+pub fn Homes.x(self, window: Window) -> Int { @across.map(window.frame.x + window.frame.width / 2) }
+pub fn Homes.y(self, window: Window) -> Int { @down.map(window.frame.y + window.frame.height / 2) }
+
+fn Axis.new(desktop_start: Int, desktop_length: Int, area_start: Int, area_length: Length) -> Axis {
+  length = min(desktop_length, area_length)
+  start = desktop_start.clamp(area_start, area_start + area_length - length)
+  Axis { desktop_start, desktop_length, start, length }
+}
+
+fn Axis.map(self, position: Int) -> Int {
+  offset = position - @desktop_start
+  @start + if @length == @desktop_length { offset } else { offset * @length / @desktop_length }
+}

@@ -1,0 +1,39 @@
+import ./geometry { Rect }
+import ./input { Window }
+import ./rules { is_above, is_inside, is_miniature }
+import ./tile { Tile }
+
+// Where one window is shown in the overview.
+pub type Preview {
+  pub readonly window: Window,
+  // Rows are counted from 0, at the top.
+  pub readonly row: Size,
+  // Where to draw the window's contents.
+  pub readonly frame: Rect,
+  // Where to draw its title.
+  pub readonly caption: Rect,
+  // The smallest rectangle that holds both.
+  pub readonly bounds: Rect,
+}
+  // A preview keeps its window's proportions, and is never larger than life.
+  claim is_miniature(@frame.width, @frame.height, @window.frame)
+  // It doesn't overlap its own caption.
+  claim is_above(@frame, @caption, 0)
+  claim is_inside(@frame, @bounds) and is_inside(@caption, @bounds)
+
+// Puts a tile's top left corner at x and y.
+pub fn preview_at(tile: Tile, row: Size, x: Int, y: Int) -> Preview {
+  claim result.window == tile.window and result.row == row
+  claim result.bounds.x == x and result.bounds.width == tile.width
+  claim result.bounds.y == y and result.bounds.height == tile.height
+
+  Tile { window, picture, caption, width, height } = tile
+  caption_x = x + (width - caption.width) / 2
+  Preview {
+    window,
+    row,
+    frame: Rect(x + (width - picture.width) / 2, y, picture.width, picture.height),
+    caption: Rect(caption_x, y + height - caption.height, caption.width, caption.height),
+    bounds: Rect(x, y, width, height),
+  }
+}

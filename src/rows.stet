@@ -1,0 +1,164 @@
+// Given which windows share a row, finds the largest zoom that fits and places their previews.
+import ./geometry { Length, Rect, doubled_center_x }
+import ./homes { Homes }
+import ./input { Window }
+import ./preview { Preview, preview_at }
+import ./rules { is_centered_left_of, is_in_reading_order, is_inside }
+import ./spread { Item, spread }
+import ./tile { Sizer, Tile, Zoom }
+
+// What stays the same for all of the arrangements that are tried.
+pub data Stage { area: Rect, gap: Length, sizer: Sizer, homes: Homes }
+
+type Row { tiles: List<Tile>, height: Size }
+  claim every tile in @tiles { tile.height <= @height }
+
+spec fn is_left_to_right(windows: [Window]) -> Bool {
+  every j in 0..windows.size {
+    every i in 0..j { not is_centered_left_of(windows[j].frame, windows[i].frame) }
+  }
+}
+
+// Starts a new row at each of the positions in `breaks`, which have to rise. Returns the previews
+// in reading order, or none if those rows don't fit at any zoom.
+pub fn Stage.lay_out(self, windows: [Window], breaks: [Size]) -> List<Preview>? {
+  claim if result is some(previews) {
+    is_permutation(previews.map(preview => preview.window), windows)
+      and is_in_reading_order(previews, @gap)
+      and every preview in previews { is_inside(preview.bounds, @area) }
+  }
+
+  lineups = split_and_sort(windows, breaks)
+  zoom = largest_zoom(@sizer.life_size, zoom => @has_room_for(@measure(lineups, zoom)))
+  rows = @measure(lineups, zoom)
+  if @has_room_for(rows) { @place(rows) } else { none }
+}
+
+// Returns the largest zoom up to the limit that fits, or else the smallest zoom.
+pub fn largest_zoom(limit: Zoom, fits: fn(Zoom) -> Bool) -> Zoom {
+  var low = 1, high = Int(limit)
+  while low < high {
+    decreases high - low
+
+    middle = (low + high + 1) / 2
+    if fits(middle) { low = middle } else { high = middle - 1 }
+  }
+
+  low
+}
+
+fn split_and_sort(windows: [Window], breaks: [Size]) -> List<List<Window>> {
+  claim is_permutation(result.flat_map(lineup => lineup), windows)
+  claim every lineup in result { is_left_to_right(lineup) }
+
+  var lineups = List<List<Window>>(), start = 0
+  for end in breaks {
+    invariant 0 <= start <= windows.size
+    invariant is_permutation(lineups.flat_map(lineup => lineup), windows[..start])
+    invariant every lineup in lineups { is_left_to_right(lineup) }
+
+    lineups.push(left_to_right(windows[start..end]))
+    start = end
+  }
+
+  lineups.push(left_to_right(windows[start..]))
+  lineups
+}
+
+fn left_to_right(windows: [Window]) -> List<Window> {
+  claim is_permutation(result, windows) and is_left_to_right(result)
+
+  windows.sorted_by(window => doubled_center_x(window.frame))
+}
+
+spec fn Row.windows(self) -> [Window] { @tiles.map(tile => tile.window) }
+
+fn Stage.measure(self, lineups: [List<Window>], zoom: Zoom) -> List<Row> {
+  claim result.size == lineups.size
+  claim every i, row in result { row.windows() == lineups[i] }
+  claim result.flat_map(row => row.windows()) == lineups.flat_map(lineup => lineup)
+
+  lineups.map(lineup => @measure_row(lineup, zoom))
+}
+
+fn Stage.measure_row(self, lineup: [Window], zoom: Zoom) -> Row {
+  claim result.windows() == lineup
+
+  tiles = lineup.map(window => @sizer.tile(window, zoom))
+  var height: Size = 0
+  for tile in tiles { height = max(height, tile.height) }
+  Row { tiles, height }
+}
+
+spec fn Stage.fits_across(self, row: Row) -> Bool {
+  row.tiles.sum(tile => tile.width + @gap) <= @area.width + @gap
+}
+
+spec fn Stage.fits(self, rows: [Row]) -> Bool {
+  rows.sum(row => row.height + @gap) <= @area.height + @gap
+    and every row in rows { @fits_across(row) }
+}
+
+fn Stage.has_room_for(self, rows: [Row]) -> Bool {
+  claim result == @fits(rows)
+
+  rows.sum(row => row.height + @gap) - @gap <= @area.height
+    and rows.all(row => row.tiles.sum(tile => tile.width + @gap) - @gap <= @area.width)
+}
+
+fn Stage.place(self, rows: [Row]) -> List<Preview> {
+  proved require @fits(rows) and every row in rows { is_left_to_right(row.windows()) }
+  claim result.map(preview => preview.window) == rows.flat_map(row => row.windows())
+  claim is_in_reading_order(result, @gap)
+  claim every preview in result { is_inside(preview.bounds, @area) }
+
+  items = rows.map(row => Item { length: row.height, wanted_start: @wanted_top(row) - @area.y })
+  tops = spread(items, @area.height, @gap)
+  var previews = List<Preview>()
+  for at, row in rows {
+    invariant previews.map(preview => preview.window) == rows[..at].flat_map(each => each.windows())
+    invariant is_in_reading_order(previews, @gap)
+    invariant every preview in previews {
+      is_inside(preview.bounds, @area)
+        and preview.row < at
+        and preview.bounds.bottom() <= @area.y + tops[preview.row] + rows[preview.row].height
+    }
+
+    previews.append(@place_row(row, at, @area.y + tops[at]))
+  }
+
+  previews
+}
+
+// The top that would put the row's pictures level with their homes, on average.
+fn Stage.wanted_top(self, row: Row) -> Int {
+  total = row.tiles.sum(tile => @homes.y(tile.window) - tile.picture.height / 2 - row.inset(tile))
+  total.floor_div(row.tiles.size)
+}
+
+// How far a tile is below the top of its row, in which it's centered.
+fn Row.inset(self, tile: Tile) -> Int { (@height - tile.height) / 2 }
+
+fn Stage.place_row(self, row: Row, number: Size, top: Int) -> List<Preview> {
+  proved require @fits_across(row) and is_left_to_right(row.windows())
+  claim result.map(preview => preview.window) == row.windows()
+  claim is_in_reading_order(result, @gap)
+  claim every preview in result {
+    preview.row == number
+      and top <= preview.bounds.y
+      and preview.bounds.bottom() <= top + row.height
+      and @area.x <= preview.bounds.x
+      and preview.bounds.right() <= @area.right()
+  }
+
+  tiles = row.tiles
+  items = tiles.map(tile => Item {
+    length: tile.width,
+    wanted_start: @homes.x(tile.window) - tile.width / 2 - @area.x,
+  })
+
+  lefts = spread(items, @area.width, @gap)
+  List.filled_by(tiles.size, i => {
+    preview_at(tiles[i], number, @area.x + lefts[i], top + row.inset(tiles[i]))
+  })
+}
