@@ -1,5 +1,6 @@
 // The terms that the package's claims are written in. They share no code with what they judge.
 import ./geometry { Rect }
+import ./input { Window }
 import ./preview { Preview }
 
 // Whether width by height is the real rectangle at life size or smaller. The shorter side is within
@@ -44,5 +45,11 @@ pub spec fn precedes(a: Preview, b: Preview, gap: Int) -> Bool {
 pub spec fn is_in_reading_order(previews: [Preview], gap: Int) -> Bool {
   every j in 0..previews.size {
     every i in 0..j { precedes(previews[i], previews[j], gap) }
+  }
+}
+
+pub spec fn has_distinct_ids(windows: [Window]) -> Bool {
+  every j in 0..windows.size {
+    every i in 0..j { windows[i].id != windows[j].id }
   }
 }

@@ -1,0 +1,61 @@
+// Breaks tiles into rows, as words are broken into lines.
+import ./geometry { Extent, Length }
+import ./tile { Tile }
+
+// The best way to wrap the first few tiles. Its height counts a gap after every row.
+type Prefix { height: Int, last_row_start: Size }
+
+// Returns where to start each row after the first, so that the rows are as short as possible in
+// total. Returns none if no rows that keep the tiles in this order fit in the room.
+pub fn tightest_breaks(tiles: [Tile], room: Extent, gap: Length) -> List<Size>? {
+  if tiles.any(tile => tile.width > room.width) { return none }
+  prefixes = best_prefixes(tiles, room.width, gap)
+  if prefixes[tiles.size].height - gap > room.height { return none }
+
+  var breaks = List<Size>(), start = prefixes[tiles.size].last_row_start
+  while start > 0 {
+    breaks.push(start)
+    start = prefixes[start].last_row_start
+  }
+
+  breaks.reversed()
+}
+
+fn best_prefixes(tiles: [Tile], max_width: Length, gap: Length) -> List<Prefix> {
+  reach = reaches(tiles)
+  var prefixes: List<Prefix> = [Prefix { height: 0, last_row_start: 0 }]
+  var earliest = 0, width = -gap
+  for last, tile in tiles {
+    width += gap + tile.width
+    while width > max_width {
+      width -= tiles[earliest].width + gap
+      earliest += 1
+    }
+
+    // Fewer tiles never need more height. So for each tile that could be the last row's tallest,
+    // only the earliest start is worth trying.
+    var best = Prefix { height: Int.max_value(), last_row_start: last }, tallest = last
+    while tallest >= earliest {
+      start = max(reach[tallest], earliest)
+      height = prefixes[start].height + tiles[tallest].height + gap
+      if height < best.height { best = Prefix { height, last_row_start: start } }
+      tallest = start - 1
+    }
+
+    prefixes.push(best)
+  }
+
+  prefixes
+}
+
+// For each tile, how far back a row can start without taking in a taller one.
+fn reaches(tiles: [Tile]) -> List<Size> {
+  var reach = List<Size>()
+  for at, tile in tiles {
+    var start = at
+    while start > 0 and tiles[start - 1].height <= tile.height { start = reach[start - 1] }
+    reach.push(start)
+  }
+
+  reach
+}

@@ -1,0 +1,71 @@
+import overview { Extent, Layout, Options, Rect, Window }
+import random
+
+pub const screen = Rect(0, 0, 1920, 1080)
+
+pub type Count = Int where 1 <= it <= 40
+
+// Each window's id is its position in `frames`.
+pub fn numbered(frames: [Rect]) -> List<Window> {
+  List.filled_by(frames.size, id => Window { id, frame: frames[id] })
+}
+
+// An untidy desktop, where some windows are maximized, some are tiny and some hang off the screen.
+pub fn desktop(seed: u32, count: Size) -> List<Window> {
+  var rng = random.new(seed), windows = List<Window>()
+  for id in 0..count {
+    (x, y) = (rng.below(1700) - 100, rng.below(900) - 50)
+    frame = match rng.below(8) {
+      0 => screen
+      1 => Rect(x, y, 1 + rng.below(200), 1 + rng.below(200))
+      else => Rect(x, y, 300 + rng.below(900), 200 + rng.below(600))
+    }
+
+    windows.push(Window { id, frame, caption: Extent(rng.below(200), 16 * rng.below(3)) })
+  }
+
+  windows
+}
+
+pub fn ids_by_row(layout: Layout) -> List<List<Int>> {
+  layout.previews.chunks_by(preview => preview.row).map(row => row.map(each => each.window.id))
+}
+
+fn overlap(a: Rect, b: Rect) -> Bool {
+  max(a.x, b.x) < min(a.right(), b.right()) and max(a.y, b.y) < min(a.bottom(), b.bottom())
+}
+
+pub fn center_x(rect: Rect) -> F64 { F64(rect.x) + F64(rect.width) / 2.0 }
+pub fn center_y(rect: Rect) -> F64 { F64(rect.y) + F64(rect.height) / 2.0 }
+
+// Checks a layout against the spec's words, by what a caller would draw.
+pub fn expect_rules(layout: Layout, windows: [Window], area: Rect, options: Options = Options {}) {
+  expect layout.previews.size == windows.size
+  var drawn = List<Rect>()
+  for window in windows {
+    preview = layout.preview(window.id) else panic("a window has no preview")
+    (frame, real) = (preview.frame, window.frame)
+    expect frame.width <= real.width and frame.height <= real.height
+    skew = (frame.width * real.height - frame.height * real.width).abs()
+    expect skew < max(1, max(real.width, real.height))
+
+    limit = max(options.trim_captions_to else window.caption.width, frame.width)
+    expect preview.caption.extent()
+      == Extent(min(window.caption.width, limit), window.caption.height)
+    drawn.extend([frame, preview.caption])
+  }
+
+  for at, rect in drawn {
+    expect area.x <= rect.x and rect.right() <= area.right()
+    expect area.y <= rect.y and rect.bottom() <= area.bottom()
+    expect not drawn[..at].any(other => overlap(rect, other))
+  }
+
+  for number, row in layout.previews.chunks_by(preview => preview.row) {
+    expect row[0].row == number
+    for at in 1..row.size {
+      expect row[at - 1].frame.right() <= row[at].frame.x
+      expect center_x(row[at - 1].window.frame) <= center_x(row[at].window.frame)
+    }
+  }
+}
