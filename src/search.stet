@@ -1,13 +1,18 @@
 // Chooses which windows share a row. Whatever it proposes, rows.stet keeps the package's rules.
-import ./geometry { Rect }
+import ./breaks { even_breaks, existing_breaks, natural_breaks }
+import ./geometry { Rect, doubled_center_y }
 import ./homes { Homes }
 import ./input { Options, Window }
 import ./order { top_to_bottom }
 import ./preview { Preview }
 import ./rows { Stage, largest_zoom }
 import ./rules { is_in_reading_order, is_inside }
+import ./score { score }
 import ./tile { Sizer, Zoom }
 import ./wrap { tightest_breaks }
+
+// Row counts are tried up to this far on each side of the one that allows the largest previews.
+const row_count_reach = 3
 
 // Returns the previews in reading order, or none if there's no room for them.
 pub fn best_previews(windows: [Window], area: Rect, options: Options) -> List<Preview>? {
@@ -22,8 +27,37 @@ pub fn best_previews(windows: [Window], area: Rect, options: Options) -> List<Pr
   }
 
   ordered = top_to_bottom(windows)
-  zoom = largest_zoom(stage.sizer.life_size, zoom => wrap_at(stage, ordered, zoom) is not none)
-  stage.lay_out(ordered, try wrap_at(stage, ordered, zoom))
+  var best: List<Preview>? = none, best_score = 0.0
+  for breaks in proposals(stage, ordered) {
+    invariant if best is some(kept) { is_overview_of(kept, windows, area, options.gap) }
+
+    previews = stage.lay_out(ordered, breaks) else continue
+    points = score(previews, stage)
+    if best is none or points > best_score { (best, best_score) = (previews, points) }
+  }
+
+  best
+}
+
+// Ways to break the windows into rows. The first allows the largest previews, and fits if any way
+// does. The others may be better balanced, or nearer to home.
+fn proposals(stage: Stage, windows: [Window]) -> List<List<Size>> {
+  zoom = largest_zoom(stage.sizer.life_size, zoom => wrap_at(stage, windows, zoom) is not none)
+  tightest = wrap_at(stage, windows, zoom) else return []
+
+  // Even an empty window counts for something, so that a crowd of them is shared out too.
+  widths = windows.map(window => max(1, stage.sizer.tile(window, zoom).width + stage.gap))
+  levels = windows.map(window => doubled_center_y(window.frame))
+  fewest = max(1, tightest.size + 1 - row_count_reach)
+  most = min(windows.size, tightest.size + 1 + row_count_reach)
+  var found: List<List<Size>> = [tightest]
+  found.push_unique(existing_breaks(windows))
+  for row_count in fewest..=most {
+    found.push_unique(even_breaks(widths, row_count))
+    found.push_unique(natural_breaks(levels, row_count))
+  }
+
+  found
 }
 
 fn wrap_at(stage: Stage, windows: [Window], zoom: Zoom) -> List<Size>? {

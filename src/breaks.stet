@@ -1,0 +1,43 @@
+// Ways to break a sequence into rows. Each returns where the rows after the first start.
+import ./input { Window }
+
+// Makes the rows about equally wide. There are fewer of them if an item is wider than a whole row.
+pub fn even_breaks(widths: [Int], row_count: Int) -> List<Size> {
+  require widths.all(width => width > 0)
+
+  share = F64(widths.sum()) / F64(row_count)
+  var breaks = List<Size>(), done = 0, previous_row = 0.0
+  for at, width in widths {
+    row = ((F64(done) + F64(width) / 2.0) / share).floor()
+    if at > 0 and row > previous_row { breaks.push(at) }
+    previous_row = row
+    done += width
+  }
+
+  breaks
+}
+
+// Breaks at the largest steps between rising levels, which is where a person already sees rows.
+pub fn natural_breaks(levels: [Int], row_count: Int) -> List<Size> {
+  require 1 <= row_count <= levels.size
+
+  var breaks = List.filled_by(levels.size - 1, at => Size(at + 1))
+  breaks.sort_by_int(at => levels[at - 1] - levels[at])
+  breaks[..row_count - 1].sorted()
+}
+
+// Breaks wherever a window is wholly below the one before it, which keeps a tiled desktop's rows.
+pub fn existing_breaks(windows: [Window]) -> List<Size> {
+  var breaks = List<Size>()
+  for at in 1..windows.size {
+    if windows[at].frame.y >= windows[at - 1].frame.bottom() { breaks.push(at) }
+  }
+
+  breaks
+}
+
+expect even_breaks([1, 1, 1, 1, 1, 1], 3) == [2, 4]
+expect even_breaks([6, 2, 2, 2], 2) == [1]
+expect even_breaks([1, 1, 100], 3) == [2]
+expect natural_breaks([0, 5, 100, 110, 400], 3) == [2, 4]
+expect natural_breaks([0], 1).is_empty()

@@ -1,0 +1,25 @@
+// Judges an arrangement. This is a matter of taste, and none of the package's rules depends on it.
+import ./preview { Preview }
+import ./rows { Stage }
+
+// Moving every preview a tenth of the way across the screen is as bad as a sixth off their size.
+const drift_weight = 2.0
+
+// Higher is better: large previews that are near their homes.
+pub fn score(previews: [Preview], stage: Stage) -> F64 {
+  var size = 0.0, drift = 0.0
+  for preview in previews {
+    size += F64(preview.frame.extent().long_side())
+    drift += drift_of(preview, stage)
+  }
+
+  size / (F64(previews.size) + drift_weight * drift)
+}
+
+// How far a preview is from its home, where the area's width and its height each count as 1.
+fn drift_of(preview: Preview, stage: Stage) -> F64 {
+  frame = preview.frame
+  across = frame.x + frame.width / 2 - stage.homes.x(preview.window)
+  down = frame.y + frame.height / 2 - stage.homes.y(preview.window)
+  (F64(across) / F64(max(1, stage.area.width))).hypot(F64(down) / F64(max(1, stage.area.height)))
+}
