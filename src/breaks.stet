@@ -1,5 +1,5 @@
 // Ways to break a sequence into rows. Each returns where the rows after the first start.
-import ./input { Window }
+import ./input { Window, share_a_group }
 
 // Makes the rows about equally wide. There are fewer of them if an item is wider than a whole row.
 pub fn even_breaks(widths: [Int], row_count: Int) -> List<Size> {
@@ -34,6 +34,21 @@ pub fn existing_breaks(windows: [Window]) -> List<Size> {
   }
 
   breaks
+}
+
+// Moves each break that would split a group to the nearer end of that group.
+pub fn outside_groups(breaks: [Size], windows: [Window]) -> List<Size> {
+  var moved = List<Size>()
+  for at in breaks {
+    var start = Int(at), end = at + 1
+    while start > 0 and share_a_group(windows[start - 1], windows[at]) { start -= 1 }
+    while end < windows.size and share_a_group(windows[end], windows[at]) { end += 1 }
+    nearer = if at - start <= end - at { start } else { end }
+    if 0 < nearer < windows.size { moved.push(nearer) }
+  }
+
+  moved.dedup()
+  moved
 }
 
 expect even_breaks([1, 1, 1, 1, 1, 1], 3) == [2, 4]

@@ -8,7 +8,11 @@ pub data Window {
   frame: Rect,
   // The room that its title needs, below the preview. Captions aren't scaled.
   caption: Extent = Extent(0, 0),
+  // Windows with the same number, such as one application's, are kept near each other.
+  group: Int? = none,
 }
+
+pub fn share_a_group(a: Window, b: Window) -> Bool { a.group is not none and a.group == b.group }
 
 pub data Options {
   // The least space between two windows' previews or captions.

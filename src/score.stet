@@ -1,11 +1,15 @@
 // Judges an arrangement. This is a matter of taste, and none of the package's rules depends on it.
+import ./input { share_a_group }
 import ./preview { Preview }
 import ./rows { Stage }
 
 // Moving every preview a tenth of the way across the screen is as bad as a sixth off their size.
 const drift_weight = 2.0
 
-// Higher is better: large previews that are near their homes.
+// Parting a preview from its group is as bad as moving it right across the screen.
+const split_weight = 2.0
+
+// Higher is better: large previews that are near their homes, and beside their groups.
 pub fn score(previews: [Preview], stage: Stage) -> F64 {
   var size = 0.0, drift = 0.0
   for preview in previews {
@@ -13,7 +17,25 @@ pub fn score(previews: [Preview], stage: Stage) -> F64 {
     drift += drift_of(preview, stage)
   }
 
-  size / (F64(previews.size) + drift_weight * drift)
+  size / (F64(previews.size) + drift_weight * drift + split_weight * F64(splits(previews)))
+}
+
+// How often a group is interrupted, by the end of a row or by a window from outside it.
+fn splits(previews: [Preview]) -> Int {
+  var seen = Set<Int>(), count = 0
+  for at, preview in previews {
+    group = preview.window.group else continue
+    if seen.has(group) {
+      before = previews[at - 1]
+      if before.row != preview.row or not share_a_group(before.window, preview.window) {
+        count += 1
+      }
+    }
+
+    seen.add(group)
+  }
+
+  count
 }
 
 // How far a preview is from its home, where the area's width and its height each count as 1.

@@ -1,9 +1,9 @@
 // Chooses which windows share a row. Whatever it proposes, rows.stet keeps the package's rules.
-import ./breaks { even_breaks, existing_breaks, natural_breaks }
-import ./geometry { Rect, doubled_center_y }
+import ./breaks { even_breaks, existing_breaks, natural_breaks, outside_groups }
+import ./geometry { Rect }
 import ./homes { Homes }
 import ./input { Options, Window }
-import ./order { top_to_bottom }
+import ./order { Anchors, top_to_bottom }
 import ./preview { Preview }
 import ./rows { Stage, largest_zoom }
 import ./rules { is_in_reading_order, is_inside }
@@ -26,9 +26,10 @@ pub fn best_previews(windows: [Window], area: Rect, options: Options) -> List<Pr
     homes: Homes(windows, area),
   }
 
-  ordered = top_to_bottom(windows)
+  anchors = Anchors(windows)
+  ordered = top_to_bottom(windows, anchors)
   var best: List<Preview>? = none, best_score = 0.0
-  for breaks in proposals(stage, ordered) {
+  for breaks in proposals(stage, ordered, anchors) {
     invariant if best is some(kept) { is_overview_of(kept, windows, area, options.gap) }
 
     previews = stage.lay_out(ordered, breaks) else continue
@@ -40,14 +41,14 @@ pub fn best_previews(windows: [Window], area: Rect, options: Options) -> List<Pr
 }
 
 // Ways to break the windows into rows. The first allows the largest previews, and fits if any way
-// does. The others may be better balanced, or nearer to home.
-fn proposals(stage: Stage, windows: [Window]) -> List<List<Size>> {
+// does. The others may be better balanced, nearer to home, or kinder to groups.
+fn proposals(stage: Stage, windows: [Window], anchors: Anchors) -> List<List<Size>> {
   zoom = largest_zoom(stage.sizer.life_size, zoom => wrap_at(stage, windows, zoom) is not none)
   tightest = wrap_at(stage, windows, zoom) else return []
 
   // Even an empty window counts for something, so that a crowd of them is shared out too.
   widths = windows.map(window => max(1, stage.sizer.tile(window, zoom).width + stage.gap))
-  levels = windows.map(window => doubled_center_y(window.frame))
+  levels = windows.map(window => anchors.get(window).y)
   fewest = max(1, tightest.size + 1 - row_count_reach)
   most = min(windows.size, tightest.size + 1 + row_count_reach)
   var found: List<List<Size>> = [tightest]
@@ -57,6 +58,7 @@ fn proposals(stage: Stage, windows: [Window]) -> List<List<Size>> {
     found.push_unique(natural_breaks(levels, row_count))
   }
 
+  for breaks in copy found { found.push_unique(outside_groups(breaks, windows)) }
   found
 }
 

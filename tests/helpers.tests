@@ -27,6 +27,15 @@ pub fn desktop(seed: u32, count: Size) -> List<Window> {
   windows
 }
 
+// The same desktop, with about two thirds of its windows in groups.
+pub fn grouped_desktop(seed: u32, count: Size) -> List<Window> {
+  group_count = 1 + Int(seed % 7)
+  desktop(seed, count).map(window => Window {
+    ..window,
+    group: if window.id % 3 == 2 { none } else { window.id % group_count },
+  })
+}
+
 pub fn ids_by_row(layout: Layout) -> List<List<Int>> {
   layout.previews.chunks_by(preview => preview.row).map(row => row.map(each => each.window.id))
 }
