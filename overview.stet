@@ -5,8 +5,9 @@ pub module
 
 import ./src/geometry
 import ./src/input
+import ./src/neighbors
 import ./src/preview as placed
-import ./src/rules { has_distinct_ids, is_in_reading_order, is_inside }
+import ./src/rules { has_distinct_ids, is_in_reading_order, is_inside, is_next_toward, lies_toward }
 import ./src/search { best_previews }
 
 pub type Coordinate = geometry.Coordinate
@@ -16,6 +17,7 @@ pub type Rect = geometry.Rect
 pub type Window = input.Window
 pub type Options = input.Options
 pub type Preview = placed.Preview
+pub type Direction = neighbors.Direction
 
 pub type Problem = duplicate_id(Int) | no_room
 
@@ -61,7 +63,33 @@ pub fn Layout.preview(self, id: Int) -> Preview? {
   claim (result is none) == @previews.all(preview => preview.window.id != id)
   claim if result is some(found) { found.window.id == id and @previews.has(found) }
 
-  @previews.first_where(preview => preview.window.id == id)
+  @previews[try @position(id)]
+}
+
+// Returns the id that an arrow key leads to. Left and right stay in the row, and up and down go to
+// the nearest center in the next row. Returns none at an edge, or if no window has this id.
+pub fn Layout.neighbor(self, id: Int, direction: Direction) -> Int? {
+  // It only stops if there's nothing that way.
+  claim every at, here in @previews {
+    every to in 0..@previews.size {
+      if here.window.id == id and lies_toward(@previews, at, to, direction) { result is not none }
+    }
+  }
+
+  // It goes the way that it points, and skips neither a preview in the row nor a row.
+  claim if result is some(next) {
+    @position(id) is some(at)
+      and @position(next) is some(to)
+      and is_next_toward(@previews, at, to, direction)
+  }
+
+  @previews[try neighbors.step(@previews, try @position(id), direction)].window.id
+}
+
+fn Layout.position(self, id: Int) -> Size? {
+  claim every at, preview in @previews { (result == at) == (preview.window.id == id) }
+
+  try @previews.find_where(preview => preview.window.id == id)
 }
 
 fn repeated_id(windows: [Window]) -> Int? {

@@ -1,6 +1,7 @@
 // The terms that the package's claims are written in. They share no code with what they judge.
 import ./geometry { Rect }
 import ./input { Window }
+import ./neighbors { Direction }
 import ./preview { Preview }
 
 // Whether width by height is the real rectangle at life size or smaller. The shorter side is within
@@ -51,5 +52,25 @@ pub spec fn is_in_reading_order(previews: [Preview], gap: Int) -> Bool {
 pub spec fn has_distinct_ids(windows: [Window]) -> Bool {
   every j in 0..windows.size {
     every i in 0..j { windows[i].id != windows[j].id }
+  }
+}
+
+// Whether the preview at `to` lies in this direction from the one at `at`.
+pub spec fn lies_toward(previews: [Preview], at: Int, to: Int, direction: Direction) -> Bool {
+  a = previews.get(at) else return false
+  b = previews.get(to) else return false
+  match direction {
+    :left => b.row == a.row and to < at and is_left_of(b.bounds, a.bounds, 0)
+    :right => b.row == a.row and to > at and is_left_of(a.bounds, b.bounds, 0)
+    :up => b.row < a.row and is_above(b.bounds, a.bounds, 0)
+    :down => b.row > a.row and is_above(a.bounds, b.bounds, 0)
+  }
+}
+
+// Whether it does, with no preview of that row between them, or for up and down no other row.
+pub spec fn is_next_toward(previews: [Preview], at: Int, to: Int, direction: Direction) -> Bool {
+  lies_toward(previews, at, to, direction) and every other in 0..previews.size {
+    not (lies_toward(previews, at, other, direction)
+      and lies_toward(previews, other, to, direction))
   }
 }
