@@ -3,11 +3,14 @@
 
 pub module
 
+import ./src/closing { close_up }
 import ./src/geometry
 import ./src/input
 import ./src/neighbors
 import ./src/preview as placed
-import ./src/rules { has_distinct_ids, is_in_reading_order, is_inside, is_next_toward, lies_toward }
+import ./src/rules {
+  has_distinct_ids, is_gentle_removal, is_in_reading_order, is_inside, is_next_toward, lies_toward,
+}
 import ./src/search { best_previews }
 
 pub type Coordinate = geometry.Coordinate
@@ -84,6 +87,19 @@ pub fn Layout.neighbor(self, id: Int, direction: Direction) -> Int? {
   }
 
   @previews[try neighbors.step(@previews, try @position(id), direction)].window.id
+}
+
+// Returns the layout after a window is closed. The other previews slide together to close the hole,
+// and keep their sizes, rows and order. To let them grow and fill the area, call `arrange` again.
+pub fn Layout.without(self, id: Int) -> Layout {
+  claim result.area == @area and result.gap == @gap
+  claim match @position(id) {
+    some(at) => is_gentle_removal(@previews, at, result.previews, @gap)
+    none => result.previews == @previews
+  }
+
+  closed = @position(id) else return self
+  Layout { previews: close_up(@previews, closed, @gap), area: @area, gap: @gap }
 }
 
 fn Layout.position(self, id: Int) -> Size? {

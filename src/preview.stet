@@ -37,3 +37,17 @@ pub fn preview_at(tile: Tile, row: Size, x: Int, y: Int) -> Preview {
     bounds: Rect(x, y, width, height),
   }
 }
+
+internal fn Preview.moved(self, across: Int, down: Int, row: Size) -> Preview {
+  Preview {
+    window: @window,
+    row,
+    frame: shifted(@frame, across, down),
+    caption: shifted(@caption, across, down),
+    bounds: shifted(@bounds, across, down),
+  }
+}
+
+fn shifted(rect: Rect, across: Int, down: Int) -> Rect {
+  Rect(rect.x + across, rect.y + down, rect.width, rect.height)
+}

@@ -74,3 +74,37 @@ pub spec fn is_next_toward(previews: [Preview], at: Int, to: Int, direction: Dir
       and lies_toward(previews, other, to, direction))
   }
 }
+
+// Whether `after` is `before` without the preview at `at`, with the others in the same order and
+// barely disturbed.
+pub spec fn is_gentle_removal(before: [Preview], at: Int, after: [Preview], gap: Int) -> Bool {
+  closed = before.get(at) else return false
+  was_alone = every i, other in before { i == at or other.row != closed.row }
+  after.size == before.size - 1 and every i, now in after {
+    is_gentle_move(before[if i < at { i } else { i + 1 }], now, closed, was_alone, gap)
+  }
+}
+
+// A preview moves by at most half of the hole, rounded up. It only moves along its row, if that's
+// the row with the hole, or else up or down if a whole row has gone.
+spec fn is_gentle_move(
+  was: Preview,
+  now: Preview,
+  closed: Preview,
+  was_alone: Bool,
+  gap: Int,
+) -> Bool {
+  across = if was.row == closed.row { (closed.bounds.width + gap + 1) / 2 } else { 0 }
+  down = if was_alone { (closed.bounds.height + gap + 1) / 2 } else { 0 }
+  now.window == was.window
+    and now.row == (if was_alone and was.row > closed.row { was.row - 1 } else { was.row })
+    and is_slide(was.frame, now.frame, across, down)
+    and is_slide(was.caption, now.caption, across, down)
+}
+
+spec fn is_slide(was: Rect, now: Rect, max_across: Int, max_down: Int) -> Bool {
+  now.width == was.width
+    and now.height == was.height
+    and -max_across <= now.x - was.x <= max_across
+    and -max_down <= now.y - was.y <= max_down
+}

@@ -73,6 +73,7 @@ test "any input is arranged by the rules, or has no room" (
   }
 
   expect_rules(layout, windows, area, options)
+  if not windows.is_empty() { expect_rules(layout.without(0), windows[1..], area, options) }
 }
 
 test "the largest coordinates don't overflow" {

@@ -1,0 +1,30 @@
+// The gentle rearrangement after a window is closed.
+import ./geometry { Length, Rect }
+import ./preview { Preview }
+import ./rules { is_gentle_removal, is_in_reading_order, is_inside }
+
+// Removes one preview. The rest of its row slides in from both sides, to meet in the middle of the
+// hole. If it had the row to itself, the rows above and below do that.
+pub fn close_up(previews: [Preview], at: Size, gap: Length) -> List<Preview> {
+  proved require is_in_reading_order(previews, gap)
+  claim is_gentle_removal(previews, at, result, gap)
+  claim is_in_reading_order(result, gap)
+  claim every area: Rect {
+    if previews.all(preview => is_inside(preview.bounds, area)) {
+      result.all(preview => is_inside(preview.bounds, area))
+    }
+  }
+
+  closed = previews[at]
+  was_alone = previews.get(at - 1)?.row != closed.row and previews.get(at + 1)?.row != closed.row
+  hole = gap + if was_alone { closed.bounds.height } else { closed.bounds.width }
+  List.filled_by(previews.size - 1, i => {
+    preview = previews[if i < at { i } else { i + 1 }]
+    slide = if i < at { hole / 2 } else { hole / 2 - hole }
+    if was_alone {
+      preview.moved(0, slide, if i < at { preview.row } else { preview.row - 1 })
+    } else {
+      preview.moved(if preview.row == closed.row { slide } else { 0 }, 0, preview.row)
+    }
+  })
+}

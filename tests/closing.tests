@@ -1,0 +1,63 @@
+import overview { Layout, Options, Rect, arrange }
+import random
+import ./helpers {
+  Count, center_x, center_y, desktop, expect_rules, grouped_desktop, numbered, screen,
+}
+
+// Squares of 100 pixels, 10 apart, in a grid that they fill.
+fn grid(columns: Size, rows: Size) -> Layout {
+  windows = numbered(List.filled(columns * rows, Rect(0, 0, 1000, 1000)))
+  arrange(windows, Rect(0, 0, 110 * columns - 10, 110 * rows - 10), Options { gap: 10 })
+}
+
+fn corners(layout: Layout) -> List<(Int, Int)> {
+  layout.previews.map(preview => (Int(preview.frame.x), Int(preview.frame.y)))
+}
+
+test "a row closes over the hole, and the other rows stay still" {
+  expect corners(grid(3, 2).without(each(0..3)))
+    == [(55, 0), (165, 0), (0, 110), (110, 110), (220, 110)]
+}
+
+test "the rows close over an emptied row, and become neighbors" {
+  layout = grid(1, 3).without(1)
+  expect corners(layout) == [(0, 55), (0, 165)]
+  expect layout.neighbor(0, :down) == 2 and layout.neighbor(2, :up) == 0
+}
+
+test "closing a window twice changes nothing more" {
+  once = grid(2, 2).without(1)
+  expect once.without(1).previews == once.previews
+}
+
+test "the rules hold as every window is closed in turn" (seed: u32, count: Count) {
+  var windows = grouped_desktop(seed, count), rng = random.new(seed)
+  var layout = arrange(windows, screen)
+  rng.shuffle(edit windows)
+  while windows.pop() is some(closed) {
+    layout = layout.without(closed.id)
+    expect_rules(layout, windows, screen)
+  }
+}
+
+fn travel(before: Layout, after: Layout) -> F64 {
+  var total = 0.0
+  for now in after.previews {
+    was = before.preview(now.window.id)?.frame else panic("no window is new")
+    total += (center_x(now.frame) - center_x(was)).hypot(center_y(now.frame) - center_y(was))
+  }
+
+  total
+}
+
+test "on average, closing moves the previews less than half as far as arranging again" {
+  var gentle = 0.0, fresh = 0.0
+  for seed in 0..50 {
+    windows = desktop(u32(seed), 15)
+    layout = arrange(windows, screen)
+    gentle += travel(layout, layout.without(0))
+    fresh += travel(layout, arrange(windows[1..], screen))
+  }
+
+  expect gentle < fresh / 2.0
+}
