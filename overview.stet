@@ -55,6 +55,8 @@ pub fn arrange(windows: [Window], area: Rect, options: Options = Options {}) -> 
   }
 
   claim if succeeds { result.area == area and result.gap == options.gap }
+  claim (fails :duplicate_id(_)) == not has_distinct_ids(windows)
+  claim terminates
 
   if repeated_id(windows) is some(id) { fail :duplicate_id(id) }
   previews = best_previews(windows, area, options) else fail :no_room

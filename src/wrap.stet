@@ -14,6 +14,8 @@ pub fn tightest_breaks(tiles: [Tile], room: Extent, gap: Length) -> List<Size>? 
 
   var breaks = List<Size>(), start = prefixes[tiles.size].last_row_start
   while start > 0 {
+    decreases start
+
     breaks.push(start)
     start = prefixes[start].last_row_start
   }
@@ -22,12 +24,19 @@ pub fn tightest_breaks(tiles: [Tile], room: Extent, gap: Length) -> List<Size>? 
 }
 
 fn best_prefixes(tiles: [Tile], max_width: Length, gap: Length) -> List<Prefix> {
+  claim every i in 1..result.size { result[i].last_row_start < i }
+
   reach = reaches(tiles)
   var prefixes: List<Prefix> = [Prefix { height: 0, last_row_start: 0 }]
   var earliest = 0, width = -gap
   for last, tile in tiles {
+    invariant prefixes.size == last + 1 and earliest >= 0
+    invariant every i in 1..prefixes.size { prefixes[i].last_row_start < i }
+
     width += gap + tile.width
     while width > max_width {
+      decreases tiles.size - earliest
+
       width -= tiles[earliest].width + gap
       earliest += 1
     }
@@ -36,6 +45,9 @@ fn best_prefixes(tiles: [Tile], max_width: Length, gap: Length) -> List<Prefix> 
     // only the earliest start is worth trying.
     var best = Prefix { height: Int.max_value(), last_row_start: last }, tallest = last
     while tallest >= earliest {
+      decreases tallest + 1
+      invariant tallest <= last and best.last_row_start <= last
+
       start = max(reach[tallest], earliest)
       height = prefixes[start].height + tiles[tallest].height + gap
       if height < best.height { best = Prefix { height, last_row_start: start } }
@@ -50,10 +62,19 @@ fn best_prefixes(tiles: [Tile], max_width: Length, gap: Length) -> List<Prefix> 
 
 // For each tile, how far back a row can start without taking in a taller one.
 fn reaches(tiles: [Tile]) -> List<Size> {
+  claim every i, start in result { start <= i }
+
   var reach = List<Size>()
   for at, tile in tiles {
+    invariant reach.size == at and every i, each in reach { each <= i }
+
     var start = at
-    while start > 0 and tiles[start - 1].height <= tile.height { start = reach[start - 1] }
+    while start > 0 and tiles[start - 1].height <= tile.height {
+      decreases start
+
+      start = reach[start - 1]
+    }
+
     reach.push(start)
   }
 

@@ -1,4 +1,6 @@
+import arrays
 import overview { Extent, Options, Rect, Window, arrange }
+import random
 import ./helpers { Count, center_y, desktop, expect_rules, numbered, screen }
 
 test "no windows make an empty overview" {
@@ -82,3 +84,20 @@ test "the largest coordinates don't overflow" {
   area = each(Rect(low, low, high, high), Rect(0, 0, high, high), screen)
   expect_rules(arrange(windows, area), windows, area)
 }
+
+// Generated areas are often too small for anything, so this one always has room for a single row.
+test "windows of wildly different sizes are arranged by the rules" (seed: u32, count: Count) {
+  var rng = random.new(seed)
+  windows = List.filled_by(count, id => {
+    [x, y, width, height] = arrays.map([30; 4], bits => any_size(edit rng, bits))
+    caption = Extent(any_size(edit rng, 8), any_size(edit rng, 8))
+    Window { id, frame: Rect(-x, y, width, height), caption, group: rng.below(count) }
+  })
+
+  options = Options { gap: any_size(edit rng, 8), recognizable_size: any_size(edit rng, 30) }
+  least_width = windows.sum(window => max(window.caption.width, 1) + options.gap) - options.gap
+  area = Rect(0, 0, least_width + any_size(edit rng, 30), 262 + any_size(edit rng, 30))
+  expect_rules(arrange(windows, area, options), windows, area, options)
+}
+
+fn any_size(edit rng: random.Rng, max_bits: Int) -> Int { rng.below(1 << rng.below(max_bits + 1)) }
