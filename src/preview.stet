@@ -32,7 +32,7 @@ pub fn preview_at(tile: Tile, row: Size, x: Int, y: Int) -> Preview {
   Preview {
     window,
     row,
-    frame: Rect(x + (width - picture.width) / 2, y, picture.width, picture.height),
+    frame: Rect(x + tile.indent(), y, picture.width, picture.height),
     caption: Rect(caption_x, y + height - caption.height, caption.width, caption.height),
     bounds: Rect(x, y, width, height),
   }

@@ -154,7 +154,7 @@ fn Stage.place_row(self, row: Row, number: Size, top: Int) -> List<Preview> {
   tiles = row.tiles
   items = tiles.map(tile => Item {
     length: tile.width,
-    wanted_start: @homes.x(tile.window) - tile.width / 2 - @area.x,
+    wanted_start: @homes.x(tile.window) - tile.picture.width / 2 - tile.indent() - @area.x,
   })
 
   lefts = spread(items, @area.width, @gap)

@@ -18,6 +18,9 @@ pub type Tile {
   claim @width >= @picture.width and @width >= @caption.width
   claim @height >= @picture.height + @caption.height
 
+// How far the picture is from the tile's left edge.
+pub fn Tile.indent(self) -> Int { (@width - @picture.width) / 2 }
+
 pub data Sizer { life_size: Zoom, options: Options }
 
 pub fn Sizer.new(windows: [Window], options: Options) -> Sizer {

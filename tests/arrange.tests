@@ -15,6 +15,12 @@ test "a lone window that fits stays as it is, with its caption centered below" {
   expect preview.caption == Rect(370, 537, 101, 20)
 }
 
+test "a caption that's wider than its window doesn't nudge it" {
+  frame = Rect(500, 50, each(100, 101), 80)
+  window = Window { id: 7, frame, caption: Extent(each(300, 301), 20) }
+  expect arrange([window], screen).previews[0].frame == frame
+}
+
 test "a lone window that's too large is shrunk to the area" {
   expect arrange(numbered([Rect(0, 0, 3840, 2160)]), screen).previews[0].frame == screen
 }
