@@ -13,3 +13,12 @@
 5. Nothing is drawn outside the available area.
 6. When I close a window, the other previews keep their sizes, their order and their companions in a row.
 7. An arrow key takes me the way that it points, and the arrow keys reach every preview.
+
+## Other rules that a user would notice
+- Among windows without a group, one whose center is higher is never put in a lower row. A group counts as being at the mean of its members' centers. `:no_room` means that no rows in that order fit, even if a shuffled order would.
+- The order in which windows are passed doesn't matter. Ties go by id.
+- A group may take several rows, and then the rows between its first and last hold nothing else.
+- Spare room is used to keep previews near their windows, so rows aren't centered. A lone window that's inside the area, with room for its caption, doesn't move.
+- A caption is centered below its preview, and the two together are centered in the height of their row.
+- A window with no width or height still gets a preview, which has none either.
+- Closing an id that isn't in the layout changes nothing, and such an id has no neighbors.
