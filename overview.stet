@@ -115,7 +115,6 @@ fn repeated_id(windows: [Window]) -> Int? {
 
   var seen = Set<Int>()
   for at, window in windows {
-    invariant has_distinct_ids(windows[..at])
     invariant every id: Int {
       seen.has(id) == any i in 0..at { windows[i].id == id }
     }

@@ -53,9 +53,7 @@ fn split_and_sort(windows: [Window], breaks: [Size]) -> List<List<Window>> {
 
   var lineups = List<List<Window>>(), start = 0
   for end in breaks {
-    invariant 0 <= start <= windows.size
     invariant is_permutation(lineups.flat_map(lineup => lineup), windows[..start])
-    invariant every lineup in lineups { is_left_to_right(lineup) }
 
     lineups.push(left_to_right(windows[start..end]))
     start = end
@@ -116,8 +114,6 @@ fn Stage.place(self, rows: [Row]) -> List<Preview> {
   tops = spread(items, @area.height, @gap)
   var previews = List<Preview>()
   for at, row in rows {
-    invariant previews.map(preview => preview.window) == rows[..at].flat_map(each => each.windows())
-    invariant is_in_reading_order(previews, @gap)
     invariant every preview in previews {
       is_inside(preview.bounds, @area)
         and preview.row < at

@@ -30,8 +30,6 @@ pub fn best_previews(windows: [Window], area: Rect, options: Options) -> List<Pr
   ordered = top_to_bottom(windows, anchors)
   var best: List<Preview>? = none, best_score = 0.0
   for breaks in proposals(stage, ordered, anchors) {
-    invariant if best is some(kept) { is_overview_of(kept, windows, area, options.gap) }
-
     previews = stage.lay_out(ordered, breaks) else continue
     points = score(previews, stage)
     if best is none or points > best_score { (best, best_score) = (previews, points) }

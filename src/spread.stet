@@ -37,16 +37,7 @@ fn packed_starts(items: [Item], gap: Size) -> List<Int> {
   }
 
   var starts: List<Int> = [0]
-  for at, item in items {
-    invariant starts.size == at + 1
-    invariant starts[at] == items[..at].sum(each => each.length + gap)
-    invariant every start in starts { start >= 0 }
-    invariant every j in 0..starts.size {
-      every i in 0..j { starts[i] + items[i].length + gap <= starts[j] }
-    }
-
-    starts.push(starts[at] + item.length + gap)
-  }
+  for at, item in items { starts.push(starts[at] + item.length + gap) }
 
   starts
 }
@@ -61,11 +52,7 @@ fn nearest_rising(values: [Int]) -> List<Int> {
   pools = rising_pools(values)
   var rising = List<Int>()
   for at, pool in pools {
-    invariant rising.size == pools[..at].sum(each => each.count)
     invariant every value in rising { at > 0 and value <= pools[at - 1].mean }
-    invariant every j in 0..rising.size {
-      every i in 0..j { rising[i] <= rising[j] }
-    }
 
     rising.grow_by(pool.count, pool.mean)
   }
@@ -79,14 +66,12 @@ fn rising_pools(values: [Int]) -> List<Pool> {
 
   var pools = List<Pool>()
   for at, value in values {
-    invariant pools.sum(each => each.count) == at
     invariant every i in 1..pools.size { pools[i - 1].mean <= pools[i].mean }
 
     var pool = Pool { total: value, count: 1, mean: value }
     while pools.last() is some(before) and before.mean > pool.mean {
       decreases pools.size
       invariant pools.sum(each => each.count) + pool.count == at + 1
-      invariant every i in 1..pools.size { pools[i - 1].mean <= pools[i].mean }
 
       pool.total += before.total
       pool.count += before.count

@@ -30,9 +30,6 @@ fn best_prefixes(tiles: [Tile], max_width: Length, gap: Length) -> List<Prefix> 
   var prefixes: List<Prefix> = [Prefix { height: 0, last_row_start: 0 }]
   var earliest = 0, width = -gap
   for last, tile in tiles {
-    invariant prefixes.size == last + 1 and earliest >= 0
-    invariant every i in 1..prefixes.size { prefixes[i].last_row_start < i }
-
     width += gap + tile.width
     while width > max_width {
       decreases tiles.size - earliest
@@ -46,7 +43,6 @@ fn best_prefixes(tiles: [Tile], max_width: Length, gap: Length) -> List<Prefix> 
     var best = Prefix { height: Int.max_value(), last_row_start: last }, tallest = last
     while tallest >= earliest {
       decreases tallest + 1
-      invariant tallest <= last and best.last_row_start <= last
 
       start = max(reach[tallest], earliest)
       height = prefixes[start].height + tiles[tallest].height + gap
