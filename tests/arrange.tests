@@ -1,4 +1,3 @@
-import arrays
 import overview { Extent, Options, Rect, Window, arrange }
 import random
 import ./helpers { Count, center_y, desktop, expect_rules, numbered, screen }
@@ -95,7 +94,8 @@ test "the largest coordinates don't overflow" {
 test "windows of wildly different sizes are arranged by the rules" (seed: u32, count: Count) {
   var rng = random.new(seed)
   windows = List.filled_by(count, id => {
-    [x, y, width, height] = arrays.map([30; 4], bits => any_size(edit rng, bits))
+    (x, y) = (any_size(edit rng, 30), any_size(edit rng, 30))
+    (width, height) = (any_size(edit rng, 30), any_size(edit rng, 30))
     caption = Extent(any_size(edit rng, 8), any_size(edit rng, 8))
     Window { id, frame: Rect(-x, y, width, height), caption, group: rng.below(count) }
   })
