@@ -1,6 +1,8 @@
 // A new overview's longest preview is never under four fifths of the best length.
-import overview { Extent, Layout, Rect, Window, arrange }
-import ./helpers { expect_rules, ids_by_row }
+import overview { Extent, Layout, Options, Rect, Window, arrange }
+import random
+import ./helpers { Count, desktop, expect_rules, grouped_desktop, ids_by_row }
+import ./model { best_length }
 
 const area = Rect(40, 40, 1840, 1000)
 
@@ -75,4 +77,70 @@ test "the floor doesn't disturb windows without groups that reach it" {
   layout = arrange(titled(eight_frames, none), area)
   expect ids_by_row(layout) == [[2, 6, 3, 5], [1, 7, 4, 8]]
   expect layout.preview(6)?.frame == Rect(417, 121, 530, 353)
+}
+
+test "the model agrees with best lengths that were worked out elsewhere" {
+  expect best_length(titled(eight_frames, 2), area, Options {}) == 517
+  expect best_length(titled(six_frames, 2), area, Options {}) == 577
+  expect best_length(titled(four_frames, 2), area, Options {}) == 616
+  expect best_length(titled(twelve_frames, 3), area, Options {}) == 442
+}
+
+// Windows are refused only if no rows fit, and otherwise they're arranged at the floor or above.
+fn expect_floor(windows: [Window], room: Rect, options: Options) {
+  best = best_length(windows, room, options)
+  layout = arrange(windows, room, options) catch problem {
+    expect problem == :no_room and best is none
+    return
+  }
+
+  expect_rules(layout, windows, room, options)
+  expect best is some(length) and 4 * length <= 5 * longest_side(layout) <= 5 * length
+}
+
+// Up to 16 windows of everyday sizes, which belong to a few applications.
+fn office(edit rng: random.Rng) -> List<Window> {
+  sizes = [(900, 1000), (800, 600), (800, 500), (1200, 800), (1920, 1050), (300, 200)]
+  applications = 1 + rng.below(6)
+  List.filled_by(1 + rng.below(16), id => {
+    (width, height) = sizes[rng.below(sizes.size)]
+    frame = Rect(rng.below(1921 - width), rng.below(1081 - height), width, height)
+    Window { id, frame, caption: Extent(150, 20), group: rng.below(applications) }
+  })
+}
+
+test "an everyday desktop reaches the floor" (seed: u32) {
+  var rng = random.new(seed)
+  for _ in 0..5 { expect_floor(office(edit rng), area, Options {}) }
+}
+
+test "an untidy desktop reaches the floor in any area, with or without groups" (
+  seed: u32,
+  count: Count,
+) {
+  var rng = random.new(seed)
+  room = Rect(0, 0, rng.below(3000), rng.below(2000))
+  options = Options {
+    gap: rng.below(50),
+    caption_gap: rng.below(20),
+    recognizable_size: rng.below(400),
+    trim_captions_to: if rng.below(2) == 0 { rng.below(200) } else { none },
+  }
+
+  expect_floor(desktop(seed, count), room, options)
+  expect_floor(grouped_desktop(seed, count), room, options)
+}
+
+test "any input reaches the floor, or has no rows that fit" (
+  drawn: [Window],
+  room: Rect,
+  options: Options,
+) {
+  expect_floor(List.filled_by(drawn.size, id => Window { ..drawn[id], id }), room, options)
+}
+
+test "windows with no size have a best length of nothing, and still fit" {
+  windows = titled([Rect(5, 5, 0, 0); 4], each(2, none))
+  expect best_length(windows, area, Options {}) == 0
+  expect_floor(windows, area, Options {})
 }
