@@ -13,6 +13,8 @@
 5. Nothing is drawn outside the available area.
 6. When I close a window, the other previews keep their sizes, their order and their companions in a row.
 7. An arrow key takes me the way that it points, and the arrow keys reach every preview.
+8. A new overview's longest preview is never under four fifths of the best length, which README.md defines.
+9. Windows are only refused if no cut of their top-to-bottom order into rows fits.
 
 ## Other rules that a user would notice
 - Among windows without a group, one whose center is higher is never put in a lower row. A group counts as being at the mean of its members' centers. `:no_room` means that no rows in that order fit, even if a shuffled order would.

@@ -43,7 +43,11 @@ fn main() {
 | `recognizable_size` | 160 | Windows shrink by one factor, but a small one stops when its longer side is down to this. It only gets smaller if the largest has to as well. |
 | `trim_captions_to` | none | Cuts a caption to this width or its preview's, whichever is greater, and you shorten the text to match. Without it, captions get their full size, so one long title can crowd out the previews. |
 
-The package deals the windows into rows from top to bottom, with a group's members one after another. It tries several row counts, and keeps the one with the best mix of large previews, short moves and unbroken groups. A hundred windows take about a millisecond, and 100,000 about two seconds (bench/main.stet).
+The package deals the windows into rows from top to bottom, with a group's members one after another. It tries several row counts, and keeps the one with the best mix of large previews, short moves and unbroken groups.
+
+That mix has a floor. Of all the ways to cut that order into rows, take the one that allows the largest previews, counting captions, gaps and the recognizable size. The longest side of any preview there is the *best length*. In a new overview, **the longest side of any preview is at least four fifths of the best length**, even if a group has to take several rows for it.
+
+A hundred windows take about a millisecond, and 100,000 about two seconds (bench/main.stet).
 
 The demo draws a desktop, its overview and a close: `stet build demo/main.stet -o tmp/demo && tmp/demo > tmp/demo.svg`.
 
@@ -59,7 +63,8 @@ For every layout that's returned, by `arrange` or after any number of closes:
 It's also proved that `arrange` ends, and that it reports a duplicate id exactly when there is one.
 
 ## What's only tested
-- That `arrange` finds room when there is some, fills the screen, stays near the windows' places, enlarges tiny windows and keeps groups together.
+- That a new overview reaches the floor, and that `arrange` finds room whenever some cut into rows fits. Both are compared with a plain model that tries every cut (tests/model.tests).
+- That `arrange` fills the screen, stays near the windows' places, enlarges tiny windows and keeps groups together.
 - That captions get the size that was asked for.
 - That up and down choose the nearest center, and the arrow keys reach every preview.
 - That previews do slide over the hole after a close.

@@ -34,6 +34,11 @@ pub fn Stage.lay_out(self, windows: [Window], breaks: [Size]) -> List<Preview>? 
   if @has_room_for(rows) { @place(rows) } else { none }
 }
 
+// Whether those rows fit at this zoom, so that `lay_out` would give them at least that.
+pub fn Stage.allows(self, windows: [Window], breaks: [Size], zoom: Zoom) -> Bool {
+  @has_room_for(@measure(split_and_sort(windows, breaks), zoom))
+}
+
 // Returns the largest zoom up to the limit that fits, or else the smallest zoom.
 pub fn largest_zoom(limit: Zoom, fits: fn(Zoom) -> Bool) -> Zoom {
   var low = 1, high = Int(limit)

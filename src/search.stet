@@ -28,9 +28,23 @@ pub fn best_previews(windows: [Window], area: Rect, options: Options) -> List<Pr
 
   anchors = Anchors(windows)
   ordered = top_to_bottom(windows, anchors)
+  best_zoom = largest_zoom(stage.sizer.life_size, zoom => wrap_at(stage, ordered, zoom) is not none)
+  proposed = proposals(stage, ordered, anchors, best_zoom)
+  favorite = try highest_scoring(stage, ordered, proposed)
+
+  // The score will trade any amount of size for short moves and whole groups, so there's a floor.
+  // A zoom is the length of the longest preview, which makes the best zoom the best length.
+  floor = (4 * best_zoom).ceil_div(5)
+  if favorite.any(preview => preview.frame.extent().long_side() >= floor) { return favorite }
+  highest_scoring(stage, ordered, proposed.filter(breaks => stage.allows(ordered, breaks, floor)))
+}
+
+fn highest_scoring(stage: Stage, windows: [Window], proposed: [List<Size>]) -> List<Preview>? {
+  claim if result is some(previews) { is_overview_of(previews, windows, stage.area, stage.gap) }
+
   var best: List<Preview>? = none, best_score = 0.0
-  for breaks in proposals(stage, ordered, anchors) {
-    previews = stage.lay_out(ordered, breaks) else continue
+  for breaks in proposed {
+    previews = stage.lay_out(windows, breaks) else continue
     points = score(previews, stage)
     if best is none or points > best_score { (best, best_score) = (previews, points) }
   }
@@ -38,10 +52,9 @@ pub fn best_previews(windows: [Window], area: Rect, options: Options) -> List<Pr
   best
 }
 
-// Ways to break the windows into rows. The first allows the largest previews, and fits if any way
-// does. The others may be better balanced, nearer to home, or kinder to groups.
-fn proposals(stage: Stage, windows: [Window], anchors: Anchors) -> List<List<Size>> {
-  zoom = largest_zoom(stage.sizer.life_size, zoom => wrap_at(stage, windows, zoom) is not none)
+// Ways to break the windows into rows. The first fits at this zoom if any way does. The others may
+// be better balanced, nearer to home, or kinder to groups.
+fn proposals(stage: Stage, windows: [Window], anchors: Anchors, zoom: Zoom) -> List<List<Size>> {
   tightest = wrap_at(stage, windows, zoom) else return []
 
   // Even an empty window counts for something, so that a crowd of them is shared out too.
