@@ -9,7 +9,7 @@ import ./rows { Stage, largest_zoom }
 import ./rules { is_in_reading_order, is_inside }
 import ./score { score }
 import ./tile { Sizer, Zoom }
-import ./wrap { tightest_breaks }
+import ./wrap { Block, tightest_breaks }
 
 // Row counts are tried up to this far on each side of the one that allows the largest previews.
 const row_count_reach = 3
@@ -74,8 +74,20 @@ fn proposals(stage: Stage, windows: [Window], anchors: Anchors, zoom: Zoom) -> L
 }
 
 fn wrap_at(stage: Stage, windows: [Window], zoom: Zoom) -> List<Size>? {
-  tiles = windows.map(window => stage.sizer.tile(window, zoom))
-  tightest_breaks(tiles, stage.area.extent(), stage.gap)
+  blocks = windows.map(window => block_of(stage, [window], zoom))
+  tightest_breaks(blocks, stage.area.extent(), stage.gap)
+}
+
+// The room that these windows take side by side.
+fn block_of(stage: Stage, windows: [Window], zoom: Zoom) -> Block {
+  var width = -stage.gap, height: Size = 0
+  for window in windows {
+    tile = stage.sizer.tile(window, zoom)
+    width += stage.gap + tile.width
+    height = max(height, tile.height)
+  }
+
+  Block { width, height }
 }
 
 spec fn is_overview_of(previews: [Preview], windows: [Window], area: Rect, gap: Int) -> Bool {
