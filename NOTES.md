@@ -19,6 +19,7 @@
 ## Other rules that a user would notice
 - Among windows without a group, one whose center is higher is never put in a lower row. A group counts as being at the mean of its members' centers. `:no_room` means that no rows in that order fit, even if a shuffled order would.
 - The order in which windows are passed doesn't matter. Ties go by id.
+- If the best mix of size, moves and groups is under the floor, then among the layouts that are tried and reach it, those that cut the fewest groups come first. If any layout reaches the floor with every group in one row, apart from groups that are too wide for a row at the floor, such a layout is chosen. If none does, the number of groups that are cut may not be the least possible.
 - A group may take several rows, and then the rows between its first and last hold nothing else.
 - Spare room is used to keep previews near their windows, so rows aren't centered. A lone window that's inside the area, with room for its caption, doesn't move.
 - A caption is centered below its preview, and the two together are centered in the height of their row.

@@ -51,6 +51,12 @@ pub fn outside_groups(breaks: [Size], windows: [Window]) -> List<Size> {
   moved
 }
 
+// How many groups these breaks spread over more than one row.
+pub fn groups_cut(breaks: [Size], windows: [Window]) -> Size {
+  inside = breaks.filter(at => share_a_group(windows[at - 1], windows[at]))
+  Set.of(inside.map(at => windows[at].group)).size
+}
+
 expect even_breaks([1, 1, 1, 1, 1, 1], 3) == [2, 4]
 expect even_breaks([6, 2, 2, 2], 2) == [1]
 expect even_breaks([1, 1, 100], 3) == [2]

@@ -1,15 +1,15 @@
 // Chooses which windows share a row. Whatever it proposes, rows.stet keeps the package's rules.
-import ./breaks { even_breaks, existing_breaks, natural_breaks, outside_groups }
+import ./breaks { even_breaks, existing_breaks, groups_cut, natural_breaks, outside_groups }
 import ./geometry { Rect }
 import ./homes { Homes }
 import ./input { Options, Window }
 import ./order { Anchors, top_to_bottom }
 import ./preview { Preview }
-import ./rows { Stage, largest_zoom }
+import ./rows { Stage }
 import ./rules { is_in_reading_order, is_inside }
 import ./score { score }
+import ./tightest { Wrapping, tightest_rows, tightest_whole_groups }
 import ./tile { Sizer, Zoom }
-import ./wrap { Block, tightest_breaks }
 
 // Row counts are tried up to this far on each side of the one that allows the largest previews.
 const row_count_reach = 3
@@ -28,15 +28,15 @@ pub fn best_previews(windows: [Window], area: Rect, options: Options) -> List<Pr
 
   anchors = Anchors(windows)
   ordered = top_to_bottom(windows, anchors)
-  best_zoom = largest_zoom(stage.sizer.life_size, zoom => wrap_at(stage, ordered, zoom) is not none)
-  proposed = proposals(stage, ordered, anchors, best_zoom)
+  best = try tightest_rows(stage, ordered)
+  proposed = proposals(stage, ordered, anchors, best)
   favorite = try highest_scoring(stage, ordered, proposed)
 
   // The score will trade any amount of size for short moves and whole groups, so there's a floor.
   // A zoom is the length of the longest preview, which makes the best zoom the best length.
-  floor = (4 * best_zoom).ceil_div(5)
+  floor = (4 * best.zoom).ceil_div(5)
   if favorite.any(preview => preview.frame.extent().long_side() >= floor) { return favorite }
-  highest_scoring(stage, ordered, proposed.filter(breaks => stage.allows(ordered, breaks, floor)))
+  highest_scoring(stage, ordered, finalists(stage, ordered, proposed, floor))
 }
 
 fn highest_scoring(stage: Stage, windows: [Window], proposed: [List<Size>]) -> List<Preview>? {
@@ -52,10 +52,15 @@ fn highest_scoring(stage: Stage, windows: [Window], proposed: [List<Size>]) -> L
   best
 }
 
-// Ways to break the windows into rows. The first fits at this zoom if any way does. The others may
-// be better balanced, nearer to home, or kinder to groups.
-fn proposals(stage: Stage, windows: [Window], anchors: Anchors, zoom: Zoom) -> List<List<Size>> {
-  tightest = wrap_at(stage, windows, zoom) else return []
+// Ways to break the windows into rows. The first allows the largest previews. The others may be
+// better balanced, nearer to home, or kinder to groups.
+fn proposals(
+  stage: Stage,
+  windows: [Window],
+  anchors: Anchors,
+  best: Wrapping,
+) -> List<List<Size>> {
+  Wrapping { zoom, breaks: tightest } = best
 
   // Even an empty window counts for something, so that a crowd of them is shared out too.
   widths = windows.map(window => max(1, stage.sizer.tile(window, zoom).width + stage.gap))
@@ -73,21 +78,19 @@ fn proposals(stage: Stage, windows: [Window], anchors: Anchors, zoom: Zoom) -> L
   found
 }
 
-fn wrap_at(stage: Stage, windows: [Window], zoom: Zoom) -> List<Size>? {
-  blocks = windows.map(window => block_of(stage, [window], zoom))
-  tightest_breaks(blocks, stage.area.extent(), stage.gap)
-}
-
-// The room that these windows take side by side.
-fn block_of(stage: Stage, windows: [Window], zoom: Zoom) -> Block {
-  var width = -stage.gap, height: Size = 0
-  for window in windows {
-    tile = stage.sizer.tile(window, zoom)
-    width += stage.gap + tile.width
-    height = max(height, tile.height)
-  }
-
-  Block { width, height }
+// The ways that reach the floor and cut the fewest groups. The proposals that keep groups whole may
+// all be under it when some other way isn't, so this looks for that way too.
+fn finalists(
+  stage: Stage,
+  windows: [Window],
+  proposed: [List<Size>],
+  floor: Zoom,
+) -> List<List<Size>> {
+  var found = copy proposed
+  if tightest_whole_groups(stage, windows, floor) is some(whole) { found.push_unique(whole.breaks) }
+  found.retain(breaks => stage.allows(windows, breaks, floor))
+  fewest = found.map(breaks => groups_cut(breaks, windows)).min()
+  found.filter(breaks => groups_cut(breaks, windows) == fewest)
 }
 
 spec fn is_overview_of(previews: [Preview], windows: [Window], area: Rect, gap: Int) -> Bool {

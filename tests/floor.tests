@@ -67,6 +67,25 @@ test "windows without groups reach the floor too" {
   expect longest_side(arrange(windows, area)) >= 872
 }
 
+test "four pairs take two rows of four, with each pair in one row" {
+  rows = ids_by_row(arrange(titled(eight_frames, 2), area))
+  expect rows.map(row => row.sorted()) == [[1, 2, 5, 6], [3, 4, 7, 8]]
+}
+
+test "the floor doesn't cut a group that can stay whole above it" {
+  // A row for each group gives 462, and the floor is 493. Two rows of two would give 616.
+  frames = [
+    Rect(800, 0, 900, 1000),
+    Rect(100, 500, 800, 500),
+    Rect(900, 0, 900, 1000),
+    Rect(400, 0, 900, 1000),
+  ]
+
+  layout = arrange(titled(frames, 3), area)
+  expect ids_by_row(layout) == [[2, 4, 1, 3]]
+  expect longest_side(layout) == 504
+}
+
 test "a row for each group is preferred to larger previews, above the floor" {
   layout = arrange(titled(twelve_frames, 3), area)
   expect ids_by_row(layout) == [[1, 2, 3], [4, 5, 6], [7, 8, 9], [10, 11, 12]]

@@ -1,0 +1,39 @@
+import random
+import ./geometry { Extent }
+
+// Whether each group that's narrow enough for a row at the floor is in one row.
+fn keeps_groups_whole(stage: Stage, windows: [Window], breaks: [Size], floor: Zoom) -> Bool {
+  breaks.all(at => {
+    group = windows[at].group else return true
+    members = windows.filter(window => window.group == group)
+    width = members.sum(window => stage.sizer.tile(window, floor).width + stage.gap) - stage.gap
+    windows[at - 1].group != group or width > stage.area.width
+  })
+}
+
+test "the finalists keep groups whole, if any cut that reaches the floor does" (seed: u32) {
+  var rng = random.new(seed)
+  drawn = List.filled_by(8, id => Window {
+    id,
+    frame: Rect(rng.below(800), rng.below(400), 300 + rng.below(900), 200 + rng.below(800)),
+    caption: Extent(150, 20),
+    group: if rng.below(5) == 0 { none } else { rng.below(3) },
+  })
+
+  area = Rect(0, 0, 1000 + rng.below(1000), 1000)
+  stage = Stage { area, gap: 24, sizer: Sizer(drawn, Options {}), homes: Homes(drawn, area) }
+  windows = top_to_bottom(drawn, Anchors(drawn))
+  best = tightest_rows(stage, windows) else panic("they fit")
+  floor = (4 * best.zoom).ceil_div(5)
+  cuts = List.filled_by(128, choice => {
+    List.filled_by(7, at => Size(at + 1)).filter(at => ((choice >> (at - 1)) & 1) == 1)
+  })
+
+  can_be_whole = cuts.any(breaks => {
+    stage.allows(windows, breaks, floor) and keeps_groups_whole(stage, windows, breaks, floor)
+  })
+
+  found = finalists(stage, windows, [best.breaks], floor)
+  expect not found.is_empty()
+  expect found.all(breaks => keeps_groups_whole(stage, windows, breaks, floor) == can_be_whole)
+}
