@@ -1,9 +1,7 @@
 # Notes
 
 ## Open questions
-- **What should a group do when another window lies between its members?** SPEC.md doesn't say what groups are for, and its left-to-right rule has no exception. So that rule wins: a group is drawn into the same row, but another window in that row can come between its members.
-- **Should previews grow when a window is closed?** "Gentler" is taken to mean that they don't, so that the next preview is still where the person was about to click. The caller arranges again to fill the screen.
-- **What if the captions and gaps alone don't fit?** "Every window gets a preview" and "never overlap" can't both hold then, so the call fails. It never leaves a window out.
+- **Above the floor, should a whole group always beat size and short moves?** "Go on preferring" is taken to mean the same mix as without a floor. So a layout that reaches the floor can still cut a group, for larger previews or shorter moves, when another would have kept it in one row.
 
 ## Rules that must always hold
 1. Every window that I have open gets exactly one preview.
@@ -18,6 +16,8 @@
 
 ## Other rules that a user would notice
 - Among windows without a group, one whose center is higher is never put in a lower row. A group counts as being at the mean of its members' centers. `:no_room` means that no rows in that order fit, even if a shuffled order would.
+- The left-to-right order beats groups, so another window in the row can come between a group's members.
+- If the captions and gaps alone don't fit, the call fails. It never leaves a window out.
 - The order in which windows are passed doesn't matter. Ties go by id.
 - If the best mix of size, moves and groups is under the floor, then among the layouts that are tried and reach it, those that cut the fewest groups come first. If any layout reaches the floor with every group in one row, apart from groups that are too wide for a row at the floor, such a layout is chosen. If none does, the number of groups that are cut may not be the least possible.
 - A group may take several rows, and then the rows between its first and last hold nothing else.
