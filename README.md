@@ -64,7 +64,8 @@ It's also proved that `arrange` ends, and that it reports a duplicate id exactly
 
 ## What's only tested
 - That a new overview reaches the floor, and that `arrange` finds room whenever some cut into rows fits. Both are compared with a plain model that tries every cut (tests/model.tests).
-- That `arrange` fills the screen, stays near the windows' places, enlarges tiny windows and keeps groups together, even when the floor rules out its first choice.
+- That `arrange` fills the screen, stays near the windows' places, enlarges tiny windows and keeps groups together.
+- That when the floor rules out the best mix, every group stays in one row if that can reach the floor.
 - That captions get the size that was asked for.
 - That up and down choose the nearest center, and the arrow keys reach every preview.
 - That previews do slide over the hole after a close.
