@@ -9,7 +9,8 @@ import ./src/input
 import ./src/neighbors
 import ./src/preview as placed
 import ./src/rules {
-  has_distinct_ids, is_gentle_removal, is_in_reading_order, is_inside, is_next_toward, lies_toward,
+  has_distinct_ids, is_gentle_removal, is_in_reading_order, is_inside, is_nearest_in_row,
+  is_next_toward, lies_toward,
 }
 import ./src/search { best_previews }
 
@@ -72,7 +73,8 @@ pub fn Layout.preview(self, id: Int) -> Preview? {
 }
 
 // Returns the id that an arrow key leads to. Left and right stay in the row, and up and down go to
-// the nearest center in the next row. Returns none at an edge, or if no window has this id.
+// the nearest center in the next row, or the left one of two. Returns none at an edge, or if no
+// window has this id.
 pub fn Layout.neighbor(self, id: Int, direction: Direction) -> Int? {
   // It only stops if there's nothing that way.
   claim every at, here in @previews {
@@ -86,6 +88,13 @@ pub fn Layout.neighbor(self, id: Int, direction: Direction) -> Int? {
     @position(id) is some(at)
       and @position(next) is some(to)
       and is_next_toward(@previews, at, to, direction)
+  }
+
+  // Up and down go to the nearest center, and a tie goes to the left.
+  claim if result is some(next) and direction is :up | :down {
+    @position(id) is some(at)
+      and @position(next) is some(to)
+      and is_nearest_in_row(@previews, at, to)
   }
 
   @previews[try neighbors.step(@previews, try @position(id), direction)].window.id

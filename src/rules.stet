@@ -75,6 +75,20 @@ pub spec fn is_next_toward(previews: [Preview], at: Int, to: Int, direction: Dir
   }
 }
 
+// Whether the preview at `to` is the one in its row whose center is nearest, along the row, to that
+// of the one at `at`. Of those that are equally near, it has to be the first from the left.
+pub spec fn is_nearest_in_row(previews: [Preview], at: Int, to: Int) -> Bool {
+  here = previews.get(at) else return false
+  chosen = previews.get(to) else return false
+  least = doubled_distance(here.frame, chosen.frame)
+  every i, other in previews {
+    distance = doubled_distance(here.frame, other.frame)
+    other.row != chosen.row or least < distance or (least == distance and to <= i)
+  }
+}
+
+spec fn doubled_distance(a: Rect, b: Rect) -> Int { (2 * (a.x - b.x) + a.width - b.width).abs() }
+
 // Whether `after` is `before` without the preview at `at`, with the others in the same order and
 // barely disturbed.
 pub spec fn is_gentle_removal(before: [Preview], at: Int, after: [Preview], gap: Int) -> Bool {

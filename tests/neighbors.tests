@@ -14,6 +14,21 @@ test "empty previews at the same spot can still be told apart" {
   expect layout.neighbor(0, :right) == 1 and layout.neighbor(1, :left) == 0
 }
 
+test "a tie for up or down goes to the left" {
+  // The window in the middle row is centered between those above it, and those below.
+  frames = [
+    Rect(100, 0, 200, 100),
+    Rect(500, 0, 200, 100),
+    Rect(300, 300, 200, 100),
+    Rect(100, 600, 200, 100),
+    Rect(500, 600, 200, 100),
+  ]
+
+  layout = arrange(numbered(frames), screen)
+  expect layout.previews.map(preview => preview.frame) == frames
+  expect layout.neighbor(2, :up) == 0 and layout.neighbor(2, :down) == 3
+}
+
 test "up and down choose the nearest center" (seed: u32, count: Count) {
   layout = arrange(desktop(seed, count), screen)
   for here in layout.previews {
