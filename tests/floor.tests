@@ -67,6 +67,20 @@ test "windows without groups reach the floor too" {
   expect longest_side(arrange(windows, area)) >= 872
 }
 
+test "the floor is exactly four fifths, and isn't rounded down" {
+  // One above the other, these are nearer to home. Side by side, they allow the best length.
+  windows = titled([Rect(500, 0, 1200, 800), Rect(600, 500, 800, 500)], none)
+  (width, height, best, expected) = each(
+    (1799, 999, 1065, 852),  // Exactly four fifths is enough.
+    (1801, 1000, 1066, 853),
+    (1802, 1000, 1067, 1067),  // 853 would be under 853.6.
+  )
+
+  room = Rect(40, 40, width, height)
+  expect best_length(windows, room, Options {}) == best
+  expect longest_side(arrange(windows, room)) == expected
+}
+
 test "four pairs take two rows of four, with each pair in one row" {
   rows = ids_by_row(arrange(titled(eight_frames, 2), area))
   expect rows.map(row => row.sorted()) == [[1, 2, 5, 6], [3, 4, 7, 8]]
