@@ -9,8 +9,8 @@ import ./src/input
 import ./src/neighbors
 import ./src/preview as placed
 import ./src/rules {
-  has_distinct_ids, is_gentle_removal, is_in_reading_order, is_inside, is_nearest_in_row,
-  is_next_toward, lies_toward,
+  has_distinct_ids, is_captioned, is_gentle_removal, is_in_reading_order, is_inside,
+  is_nearest_in_row, is_next_toward, lies_toward,
 }
 import ./src/search { best_previews }
 
@@ -53,6 +53,11 @@ pub fn arrange(windows: [Window], area: Rect, options: Options = Options {}) -> 
   // Every window gets exactly one preview.
   claim if succeeds {
     is_permutation(result.previews.map(preview => preview.window), windows)
+  }
+
+  // Every caption has room for its text, unless the options trim it.
+  claim if succeeds {
+    result.previews.all(preview => is_captioned(preview, options))
   }
 
   claim if succeeds { result.area == area and result.gap == options.gap }

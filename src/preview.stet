@@ -1,6 +1,6 @@
 import ./geometry { Rect }
 import ./input { Window }
-import ./rules { is_above, is_inside, is_miniature }
+import ./rules { doubled_distance, is_above, is_inside, is_miniature }
 import ./tile { Tile }
 
 // Where one window is shown in the overview.
@@ -17,8 +17,8 @@ pub type Preview {
 }
   // A preview keeps its window's proportions, and is never larger than life.
   claim is_miniature(@frame.width, @frame.height, @window.frame)
-  // It doesn't overlap its own caption.
-  claim is_above(@frame, @caption, 0)
+  // Its caption is centered below it, to within half a pixel, and doesn't overlap it.
+  claim is_above(@frame, @caption, 0) and doubled_distance(@frame, @caption) <= 1
   claim is_inside(@frame, @bounds) and is_inside(@caption, @bounds)
 
 // Puts a tile's top left corner at x and y.

@@ -3,7 +3,7 @@ import ./geometry { Length, Rect, doubled_center_x }
 import ./homes { Homes }
 import ./input { Window }
 import ./preview { Preview, preview_at }
-import ./rules { is_centered_left_of, is_in_reading_order, is_inside }
+import ./rules { is_captioned, is_centered_left_of, is_in_reading_order, is_inside }
 import ./spread { Item, spread }
 import ./tile { Sizer, Tile, Zoom }
 
@@ -26,6 +26,7 @@ pub fn Stage.lay_out(self, windows: [Window], breaks: [Size]) -> List<Preview>? 
     is_permutation(previews.map(preview => preview.window), windows)
       and is_in_reading_order(previews, @gap)
       and every preview in previews { is_inside(preview.bounds, @area) }
+      and every preview in previews { is_captioned(preview, @sizer.options) }
   }
 
   lineups = split_and_sort(windows, breaks)
@@ -76,16 +77,21 @@ fn left_to_right(windows: [Window]) -> List<Window> {
 
 spec fn Row.windows(self) -> [Window] { @tiles.map(tile => tile.window) }
 
+spec fn Stage.is_captioned(self, row: Row) -> Bool {
+  every tile in row.tiles { tile.is_captioned(@sizer.options) }
+}
+
 fn Stage.measure(self, lineups: [List<Window>], zoom: Zoom) -> List<Row> {
   claim result.size == lineups.size
   claim every i, row in result { row.windows() == lineups[i] }
+  claim every row in result { @is_captioned(row) }
   claim result.flat_map(row => row.windows()) == lineups.flat_map(lineup => lineup)
 
   lineups.map(lineup => @measure_row(lineup, zoom))
 }
 
 fn Stage.measure_row(self, lineup: [Window], zoom: Zoom) -> Row {
-  claim result.windows() == lineup
+  claim result.windows() == lineup and @is_captioned(result)
 
   tiles = lineup.map(window => @sizer.tile(window, zoom))
   var height: Size = 0
@@ -111,6 +117,8 @@ fn Stage.has_room_for(self, rows: [Row]) -> Bool {
 
 fn Stage.place(self, rows: [Row]) -> List<Preview> {
   proved require @fits(rows) and every row in rows { is_left_to_right(row.windows()) }
+  proved require every row in rows { @is_captioned(row) }
+  claim every preview in result { is_captioned(preview, @sizer.options) }
   claim result.map(preview => preview.window) == rows.flat_map(row => row.windows())
   claim is_in_reading_order(result, @gap)
   claim every preview in result { is_inside(preview.bounds, @area) }
@@ -121,6 +129,7 @@ fn Stage.place(self, rows: [Row]) -> List<Preview> {
   for at, row in rows {
     invariant every preview in previews {
       is_inside(preview.bounds, @area)
+        and is_captioned(preview, @sizer.options)
         and preview.row < at
         and preview.bounds.bottom() <= @area.y + tops[preview.row] + rows[preview.row].height
     }
@@ -141,7 +150,8 @@ fn Stage.wanted_top(self, row: Row) -> Int {
 fn Row.inset(self, tile: Tile) -> Int { (@height - tile.height) / 2 }
 
 fn Stage.place_row(self, row: Row, number: Size, top: Int) -> List<Preview> {
-  proved require @fits_across(row) and is_left_to_right(row.windows())
+  proved require @fits_across(row) and is_left_to_right(row.windows()) and @is_captioned(row)
+  claim every preview in result { is_captioned(preview, @sizer.options) }
   claim result.map(preview => preview.window) == row.windows()
   claim is_in_reading_order(result, @gap)
   claim every preview in result {

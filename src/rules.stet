@@ -1,6 +1,6 @@
 // The terms that the package's claims are written in. They share no code with what they judge.
-import ./geometry { Rect }
-import ./input { Window }
+import ./geometry { Extent, Rect }
+import ./input { Options, Window }
 import ./neighbors { Direction }
 import ./preview { Preview }
 
@@ -30,6 +30,34 @@ pub spec fn is_inside(inner: Rect, outer: Rect) -> Bool {
 
 pub spec fn is_left_of(a: Rect, b: Rect, gap: Int) -> Bool { a.x + a.width + gap <= b.x }
 pub spec fn is_above(a: Rect, b: Rect, gap: Int) -> Bool { a.y + a.height + gap <= b.y }
+
+// Whether a caption has all the room that its window asked for, unless the options trim it. Even
+// then it keeps its height, and is as wide as the limit or its preview, whichever is greater.
+pub spec fn is_room_for_title(
+  caption: Extent,
+  picture_width: Int,
+  window: Window,
+  options: Options,
+) -> Bool {
+  allowed = max(options.trim_captions_to else window.caption.width, picture_width)
+  caption.height == window.caption.height and caption.width == min(window.caption.width, allowed)
+}
+
+// Whether a preview's caption has that room, and is the caption gap below it.
+pub spec fn is_captioned(preview: Preview, options: Options) -> Bool {
+  Preview { window, frame, caption, .. } = preview
+  is_room_for_title(
+    Extent { width: caption.width, height: caption.height },
+    frame.width,
+    window,
+    options,
+  ) and (caption.height == 0 or caption.y == frame.y + frame.height + options.caption_gap)
+}
+
+// Twice the distance between two centers, from left to right.
+pub spec fn doubled_distance(a: Rect, b: Rect) -> Int {
+  (2 * (a.x - b.x) + a.width - b.width).abs()
+}
 
 // Whether a's center is strictly to the left of b's.
 pub spec fn is_centered_left_of(a: Rect, b: Rect) -> Bool { a.width - b.width < 2 * (b.x - a.x) }
@@ -86,8 +114,6 @@ pub spec fn is_nearest_in_row(previews: [Preview], at: Int, to: Int) -> Bool {
     other.row != chosen.row or least < distance or (least == distance and to <= i)
   }
 }
-
-spec fn doubled_distance(a: Rect, b: Rect) -> Int { (2 * (a.x - b.x) + a.width - b.width).abs() }
 
 // Whether `after` is `before` without the preview at `at`, with the others in the same order and
 // barely disturbed.

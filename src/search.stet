@@ -6,7 +6,7 @@ import ./input { Options, Window }
 import ./order { Anchors, top_to_bottom }
 import ./preview { Preview }
 import ./rows { Stage }
-import ./rules { is_in_reading_order, is_inside }
+import ./rules { is_captioned, is_in_reading_order, is_inside }
 import ./score { score }
 import ./tightest { Wrapping, tightest_rows, tightest_whole_groups }
 import ./tile { Sizer, Zoom }
@@ -17,6 +17,7 @@ const row_count_reach = 3
 // Returns the previews in reading order, or none if there's no room for them.
 pub fn best_previews(windows: [Window], area: Rect, options: Options) -> List<Preview>? {
   claim if result is some(previews) { is_overview_of(previews, windows, area, options.gap) }
+  claim if result is some(previews) { previews.all(preview => is_captioned(preview, options)) }
 
   if windows.is_empty() { return List<Preview>() }
   stage = Stage {
@@ -41,6 +42,9 @@ pub fn best_previews(windows: [Window], area: Rect, options: Options) -> List<Pr
 
 fn highest_scoring(stage: Stage, windows: [Window], proposed: [List<Size>]) -> List<Preview>? {
   claim if result is some(previews) { is_overview_of(previews, windows, stage.area, stage.gap) }
+  claim if result is some(previews) {
+    previews.all(preview => is_captioned(preview, stage.sizer.options))
+  }
 
   var best: List<Preview>? = none, best_score = 0.0
   for breaks in proposed {

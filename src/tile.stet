@@ -2,7 +2,7 @@
 // side of the largest window's preview.
 import ./geometry { Extent, Length }
 import ./input { Options, Window }
-import ./rules { is_miniature }
+import ./rules { is_miniature, is_room_for_title }
 
 pub type Zoom = Length where it >= 1
 
@@ -17,6 +17,11 @@ pub type Tile {
   claim is_miniature(@picture.width, @picture.height, @window.frame)
   claim @width >= @picture.width and @width >= @caption.width
   claim @height >= @picture.height + @caption.height
+
+pub spec fn Tile.is_captioned(self, options: Options) -> Bool {
+  is_room_for_title(@caption, @picture.width, @window, options)
+    and (@caption.height == 0 or @height == @picture.height + options.caption_gap + @caption.height)
+}
 
 // How far the picture is from the tile's left edge.
 pub fn Tile.indent(self) -> Int { (@width - @picture.width) / 2 }
@@ -33,7 +38,7 @@ pub fn Sizer.new(windows: [Window], options: Options) -> Sizer {
 }
 
 pub fn Sizer.tile(self, window: Window, zoom: Zoom) -> Tile {
-  claim result.window == window
+  claim result.window == window and result.is_captioned(@options)
 
   real = window.frame.extent()
   picture = shrink(real, @long_side(real.long_side(), zoom))
