@@ -13,6 +13,7 @@ import ./src/rules {
   is_nearest_in_row, is_next_toward, lies_toward,
 }
 import ./src/search { best_previews }
+import ./src/size_rules { is_to_scale }
 
 pub type Coordinate = geometry.Coordinate
 pub type Length = geometry.Length
@@ -54,6 +55,9 @@ pub fn arrange(windows: [Window], area: Rect, options: Options = Options {}) -> 
   claim if succeeds {
     is_permutation(result.previews.map(preview => preview.window), windows)
   }
+
+  // All windows shrink by one factor, except that a small one stops at the recognizable size.
+  claim if succeeds { is_to_scale(result.previews, windows, options) }
 
   // Every caption has room for its text, unless the options trim it.
   claim if succeeds {

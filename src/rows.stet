@@ -1,9 +1,12 @@
 // Given which windows share a row, finds the largest zoom that fits and places their previews.
+part proofs/rows
+
 import ./geometry { Length, Rect, doubled_center_x }
 import ./homes { Homes }
 import ./input { Window }
 import ./preview { Preview, preview_at }
 import ./rules { is_captioned, is_centered_left_of, is_in_reading_order, is_inside }
+import ./size_rules { Scale, is_to_scale, long_side_of, longest_preview, longest_window }
 import ./spread { Item, spread }
 import ./tile { Sizer, Tile, Zoom }
 
@@ -22,6 +25,8 @@ spec fn is_left_to_right(windows: [Window]) -> Bool {
 // Starts a new row at each of the positions in `breaks`, which have to rise. Returns the previews
 // in reading order, or none if those rows don't fit at any zoom.
 pub fn Stage.lay_out(self, windows: [Window], breaks: [Size]) -> List<Preview>? {
+  proved require @sizer.is_for(windows)
+  claim if result is some(previews) { is_to_scale(previews, windows, @sizer.options) }
   claim if result is some(previews) {
     is_permutation(previews.map(preview => preview.window), windows)
       and is_in_reading_order(previews, @gap)
@@ -32,7 +37,10 @@ pub fn Stage.lay_out(self, windows: [Window], breaks: [Size]) -> List<Preview>? 
   lineups = split_and_sort(windows, breaks)
   zoom = largest_zoom(@sizer.life_size, zoom => @has_room_for(@measure(lineups, zoom)))
   rows = @measure(lineups, zoom)
-  if @has_room_for(rows) { @place(rows) } else { none }
+  if not @has_room_for(rows) { return none }
+  previews = @place(rows, proof_only(@sizer.scale(zoom)))
+  proof zoom_is_longest(previews, windows, @sizer, zoom)
+  previews
 }
 
 // Whether those rows fit at this zoom, so that `lay_out` would give them at least that.
@@ -77,21 +85,21 @@ fn left_to_right(windows: [Window]) -> List<Window> {
 
 spec fn Row.windows(self) -> [Window] { @tiles.map(tile => tile.window) }
 
-spec fn Stage.is_captioned(self, row: Row) -> Bool {
-  every tile in row.tiles { tile.is_captioned(@sizer.options) }
+spec fn Row.is_sized(self, scale: Scale) -> Bool {
+  every tile in @tiles { tile.is_sized(scale) }
 }
 
 fn Stage.measure(self, lineups: [List<Window>], zoom: Zoom) -> List<Row> {
   claim result.size == lineups.size
   claim every i, row in result { row.windows() == lineups[i] }
-  claim every row in result { @is_captioned(row) }
+  claim every row in result { row.is_sized(@sizer.scale(zoom)) }
   claim result.flat_map(row => row.windows()) == lineups.flat_map(lineup => lineup)
 
   lineups.map(lineup => @measure_row(lineup, zoom))
 }
 
 fn Stage.measure_row(self, lineup: [Window], zoom: Zoom) -> Row {
-  claim result.windows() == lineup and @is_captioned(result)
+  claim result.windows() == lineup and result.is_sized(@sizer.scale(zoom))
 
   tiles = lineup.map(window => @sizer.tile(window, zoom))
   var height: Size = 0
@@ -115,10 +123,10 @@ fn Stage.has_room_for(self, rows: [Row]) -> Bool {
     and rows.all(row => row.tiles.sum(tile => tile.width + @gap) - @gap <= @area.width)
 }
 
-fn Stage.place(self, rows: [Row]) -> List<Preview> {
+fn Stage.place(self, rows: [Row], scale: ProofOnly<Scale>) -> List<Preview> {
   proved require @fits(rows) and every row in rows { is_left_to_right(row.windows()) }
-  proved require every row in rows { @is_captioned(row) }
-  claim every preview in result { is_captioned(preview, @sizer.options) }
+  proved require every row in rows { row.is_sized(scale) }
+  claim scale.covers(result) and every preview in result { is_captioned(preview, scale.options) }
   claim result.map(preview => preview.window) == rows.flat_map(row => row.windows())
   claim is_in_reading_order(result, @gap)
   claim every preview in result { is_inside(preview.bounds, @area) }
@@ -127,14 +135,15 @@ fn Stage.place(self, rows: [Row]) -> List<Preview> {
   tops = spread(items, @area.height, @gap)
   var previews = List<Preview>()
   for at, row in rows {
+    invariant scale.covers(previews)
     invariant every preview in previews {
       is_inside(preview.bounds, @area)
-        and is_captioned(preview, @sizer.options)
+        and is_captioned(preview, scale.options)
         and preview.row < at
         and preview.bounds.bottom() <= @area.y + tops[preview.row] + rows[preview.row].height
     }
 
-    previews.append(@place_row(row, at, @area.y + tops[at]))
+    previews.append(@place_row(row, at, @area.y + tops[at], scale))
   }
 
   previews
@@ -149,9 +158,15 @@ fn Stage.wanted_top(self, row: Row) -> Int {
 // How far a tile is below the top of its row, in which it's centered.
 fn Row.inset(self, tile: Tile) -> Int { (@height - tile.height) / 2 }
 
-fn Stage.place_row(self, row: Row, number: Size, top: Int) -> List<Preview> {
-  proved require @fits_across(row) and is_left_to_right(row.windows()) and @is_captioned(row)
-  claim every preview in result { is_captioned(preview, @sizer.options) }
+fn Stage.place_row(
+  self,
+  row: Row,
+  number: Size,
+  top: Int,
+  scale: ProofOnly<Scale>,
+) -> List<Preview> {
+  proved require @fits_across(row) and is_left_to_right(row.windows()) and row.is_sized(scale)
+  claim scale.covers(result) and every preview in result { is_captioned(preview, scale.options) }
   claim result.map(preview => preview.window) == row.windows()
   claim is_in_reading_order(result, @gap)
   claim every preview in result {

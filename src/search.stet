@@ -8,6 +8,7 @@ import ./preview { Preview }
 import ./rows { Stage }
 import ./rules { is_captioned, is_in_reading_order, is_inside }
 import ./score { score }
+import ./size_rules { is_to_scale }
 import ./tightest { Wrapping, tightest_rows, tightest_whole_groups }
 import ./tile { Sizer, Zoom }
 
@@ -16,8 +17,7 @@ const row_count_reach = 3
 
 // Returns the previews in reading order, or none if there's no room for them.
 pub fn best_previews(windows: [Window], area: Rect, options: Options) -> List<Preview>? {
-  claim if result is some(previews) { is_overview_of(previews, windows, area, options.gap) }
-  claim if result is some(previews) { previews.all(preview => is_captioned(preview, options)) }
+  claim if result is some(previews) { is_overview_of(previews, windows, area, options) }
 
   if windows.is_empty() { return List<Preview>() }
   stage = Stage {
@@ -41,9 +41,9 @@ pub fn best_previews(windows: [Window], area: Rect, options: Options) -> List<Pr
 }
 
 fn highest_scoring(stage: Stage, windows: [Window], proposed: [List<Size>]) -> List<Preview>? {
-  claim if result is some(previews) { is_overview_of(previews, windows, stage.area, stage.gap) }
+  proved require stage.sizer.is_for(windows) and stage.gap == stage.sizer.options.gap
   claim if result is some(previews) {
-    previews.all(preview => is_captioned(preview, stage.sizer.options))
+    is_overview_of(previews, windows, stage.area, stage.sizer.options)
   }
 
   var best: List<Preview>? = none, best_score = 0.0
@@ -97,8 +97,16 @@ fn finalists(
   found.filter(breaks => groups_cut(breaks, windows) == fewest)
 }
 
-spec fn is_overview_of(previews: [Preview], windows: [Window], area: Rect, gap: Int) -> Bool {
+spec fn is_overview_of(
+  previews: [Preview],
+  windows: [Window],
+  area: Rect,
+  options: Options,
+) -> Bool {
   is_permutation(previews.map(preview => preview.window), windows)
-    and is_in_reading_order(previews, gap)
-    and every preview in previews { is_inside(preview.bounds, area) }
+    and is_in_reading_order(previews, options.gap)
+    and is_to_scale(previews, windows, options)
+    and every preview in previews {
+      is_inside(preview.bounds, area) and is_captioned(preview, options)
+    }
 }

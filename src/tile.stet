@@ -3,6 +3,7 @@
 import ./geometry { Extent, Length }
 import ./input { Options, Window }
 import ./rules { is_miniature, is_room_for_title }
+import ./size_rules { Scale, longest_window }
 
 pub type Zoom = Length where it >= 1
 
@@ -18,8 +19,11 @@ pub type Tile {
   claim @width >= @picture.width and @width >= @caption.width
   claim @height >= @picture.height + @caption.height
 
-pub spec fn Tile.is_captioned(self, options: Options) -> Bool {
-  is_room_for_title(@caption, @picture.width, @window, options)
+// Whether the picture has the size that this scale gives it, and the caption has its room.
+pub spec fn Tile.is_sized(self, scale: Scale) -> Bool {
+  options = scale.options
+  scale.gives(@picture.width, @picture.height, @window.frame)
+    and is_room_for_title(@caption, @picture.width, @window, options)
     and (@caption.height == 0 or @height == @picture.height + options.caption_gap + @caption.height)
 }
 
@@ -28,7 +32,17 @@ pub fn Tile.indent(self) -> Int { (@width - @picture.width) / 2 }
 
 pub data Sizer { life_size: Zoom, options: Options }
 
+pub spec fn Sizer.is_for(self, windows: [Window]) -> Bool {
+  @life_size == max(1, longest_window(windows))
+}
+
+pub spec fn Sizer.scale(self, zoom: Int) -> Scale {
+  Scale { life: @life_size, length: zoom, options: @options }
+}
+
 pub fn Sizer.new(windows: [Window], options: Options) -> Sizer {
+  claim result.is_for(windows) and result.options == options
+
   var life_size: Zoom = 1
   for window in windows {
     life_size = max(life_size, window.frame.extent().long_side())
@@ -38,7 +52,7 @@ pub fn Sizer.new(windows: [Window], options: Options) -> Sizer {
 }
 
 pub fn Sizer.tile(self, window: Window, zoom: Zoom) -> Tile {
-  claim result.window == window and result.is_captioned(@options)
+  claim result.window == window and result.is_sized(@scale(zoom))
 
   real = window.frame.extent()
   picture = shrink(real, @long_side(real.long_side(), zoom))

@@ -1,0 +1,62 @@
+// The terms that the claims about sizes are written in. They share no code with what they judge.
+import ./geometry { Rect }
+import ./input { Options, Window }
+import ./preview { Preview }
+
+pub spec fn long_side_of(rect: Rect) -> Int { max(rect.width, rect.height) }
+
+// The longest side of any window.
+pub spec fn longest_window(windows: [Window]) -> Int {
+  claim every window in windows { long_side_of(window.frame) <= result }
+  claim result == 0 or any window in windows { long_side_of(window.frame) == result }
+
+  last = windows.last() else return 0
+  max(longest_window(windows[..windows.size - 1]), long_side_of(last.frame))
+}
+
+// The longest side of any preview.
+pub spec fn longest_preview(previews: [Preview]) -> Int {
+  claim every preview in previews { long_side_of(preview.frame) <= result }
+  claim result == 0 or any preview in previews { long_side_of(preview.frame) == result }
+
+  last = previews.last() else return 0
+  max(longest_preview(previews[..previews.size - 1]), long_side_of(last.frame))
+}
+
+// The longest window has a side of `life`, and its preview has a side of `length`.
+pub spec data Scale { life: Int, length: Int, options: Options }
+
+// A window's longer side shrinks by that same factor, but stops at the recognizable size, or at
+// `length` if that's less.
+pub spec fn Scale.long_side(self, real: Rect) -> Int {
+  claim min(1, long_side_of(real)) <= result <= long_side_of(real)
+
+  least = max(1, min(@options.recognizable_size, @length))
+  min(long_side_of(real), max(long_side_of(real) * @length / max(1, @life), least))
+}
+
+// Either side keeps its share of the longer one, to the nearest pixel, and doesn't vanish.
+pub spec fn Scale.side(self, side: Int, real: Rect) -> Int {
+  claim 0 <= result <= @long_side(real)
+
+  long = long_side_of(real)
+  if side >= long { return @long_side(real) }
+  if side <= 0 { 0 } else { max(1, (side * @long_side(real) + long / 2) / long) }
+}
+
+pub spec fn Scale.gives(self, width: Int, height: Int, real: Rect) -> Bool {
+  width == @side(real.width, real) and height == @side(real.height, real)
+}
+
+pub spec fn Scale.covers(self, previews: [Preview]) -> Bool {
+  every preview in previews {
+    @gives(preview.frame.width, preview.frame.height, preview.window.frame)
+  }
+}
+
+// Whether every preview has the size that follows from the longest one's.
+pub spec fn is_to_scale(previews: [Preview], windows: [Window], options: Options) -> Bool {
+  Scale { life: longest_window(windows), length: longest_preview(previews), options }.covers(
+    previews
+  )
+}
