@@ -90,6 +90,8 @@ fn finalists(
   proposed: [List<Size>],
   floor: Zoom,
 ) -> List<List<Size>> {
+  proved require not windows.is_empty()
+
   var found = copy proposed
   if tightest_whole_groups(stage, windows, floor) is some(whole) { found.push_unique(whole.breaks) }
   found.retain(breaks => stage.allows(windows, breaks, floor))

@@ -9,11 +9,15 @@ pub data Wrapping { breaks: List<Size>, zoom: Zoom }
 
 // Cuts between any two windows. Returns none if no rows fit.
 pub fn tightest_rows(stage: Stage, windows: [Window]) -> Wrapping? {
+  proved require not windows.is_empty()
+
   wrap_runs(stage, windows.chunks(1).list())
 }
 
 // Only cuts a group if it's too wide for a row at the floor. Returns none if no such rows fit.
 pub fn tightest_whole_groups(stage: Stage, windows: [Window], floor: Zoom) -> Wrapping? {
+  proved require not windows.is_empty()
+
   var runs = List<[Window]>()
   for members in windows.chunks_by(window => window.group) {
     if members[0].group is none or block_of(stage, members, floor).width > stage.area.width {
@@ -28,6 +32,8 @@ pub fn tightest_whole_groups(stage: Stage, windows: [Window], floor: Zoom) -> Wr
 
 // Each run of windows stays in one row.
 fn wrap_runs(stage: Stage, runs: [[Window]]) -> Wrapping? {
+  proved require not runs.is_empty()
+
   zoom = largest_zoom(stage.sizer.life_size, zoom => wrap_at(stage, runs, zoom) is not none)
   run_breaks = try wrap_at(stage, runs, zoom)
   var starts: List<Size> = [0]
@@ -36,6 +42,8 @@ fn wrap_runs(stage: Stage, runs: [[Window]]) -> Wrapping? {
 }
 
 fn wrap_at(stage: Stage, runs: [[Window]], zoom: Zoom) -> List<Size>? {
+  proved require not runs.is_empty()
+
   tightest_breaks(runs.map(run => block_of(stage, run, zoom)), stage.area.extent(), stage.gap)
 }
 

@@ -1,7 +1,7 @@
 type Side = Int where 0 <= it <= 9
 
 // The height of those rows, or none if one of them is too wide.
-fn height_of(blocks: [Block], breaks: [Size], max_width: Int, gap: Int) -> Int? {
+fn rows_height(blocks: [Block], breaks: [Size], max_width: Int, gap: Int) -> Int? {
   var height = -gap
   for row in 0..=breaks.size {
     members = blocks[(breaks.get(row - 1) else 0)..(breaks.get(row) else blocks.size)]
@@ -22,7 +22,7 @@ test "no other breaks are tighter" (sizes: [(Side, Side); 7], half_width: Side, 
       if ((choice >> at) & 1) == 1 { breaks.push(at + 1) }
     }
 
-    if height_of(blocks, breaks, width, gap) is some(height) { heights.push(height) }
+    if rows_height(blocks, breaks, width, gap) is some(height) { heights.push(height) }
   }
 
   least = heights.min() else {
@@ -31,7 +31,7 @@ test "no other breaks are tighter" (sizes: [(Side, Side); 7], half_width: Side, 
   }
 
   expect tightest_breaks(blocks, Extent(width, least), gap) is some(found)
-    and height_of(blocks, found, width, gap) == least
+    and rows_height(blocks, found, width, gap) == least
 
   if least > 0 {
     expect tightest_breaks(blocks, Extent(width, least - 1), gap) is none
