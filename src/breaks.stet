@@ -1,13 +1,17 @@
 // Ways to break a sequence into rows. Each returns where the rows after the first start.
+import ./cut_rules { is_cut }
 import ./input { Window, share_a_group }
 
 // Makes the rows about equally wide. There are fewer of them if an item is wider than a whole row.
 pub fn even_breaks(widths: [Int], row_count: Int) -> List<Size> {
   require widths.all(width => width > 0)
+  claim is_cut(result, widths.size) or widths.is_empty()
 
   share = F64(widths.sum()) / F64(row_count)
   var breaks = List<Size>(), done = 0, previous_row = 0.0
   for at, width in widths {
+    invariant is_cut(breaks, max(1, at))
+
     row = ((F64(done) + F64(width) / 2.0) / share).floor()
     if at > 0 and row > previous_row { breaks.push(at) }
     previous_row = row
@@ -20,6 +24,7 @@ pub fn even_breaks(widths: [Int], row_count: Int) -> List<Size> {
 // Breaks at the largest steps between rising levels, which is where a person already sees rows.
 pub fn natural_breaks(levels: [Int], row_count: Int) -> List<Size> {
   require 1 <= row_count <= levels.size
+  claim is_cut(result, levels.size)
 
   var breaks = List.filled_by(levels.size - 1, at => Size(at + 1))
   breaks.sort_by_int(at => levels[at - 1] - levels[at])
@@ -28,8 +33,12 @@ pub fn natural_breaks(levels: [Int], row_count: Int) -> List<Size> {
 
 // Breaks wherever a window is wholly below the one before it, which keeps a tiled desktop's rows.
 pub fn existing_breaks(windows: [Window]) -> List<Size> {
+  claim is_cut(result, windows.size) or windows.is_empty()
+
   var breaks = List<Size>()
   for at in 1..windows.size {
+    invariant is_cut(breaks, at)
+
     if windows[at].frame.y >= windows[at - 1].frame.bottom() { breaks.push(at) }
   }
 
@@ -38,21 +47,27 @@ pub fn existing_breaks(windows: [Window]) -> List<Size> {
 
 // Moves each break that would split a group to the nearer end of that group.
 pub fn outside_groups(breaks: [Size], windows: [Window]) -> List<Size> {
+  proved require is_cut(breaks, windows.size)
+  claim is_cut(result, windows.size)
+
   var moved = List<Size>()
   for at in breaks {
+    invariant is_cut(moved, windows.size)
+
     var start = Int(at), end = at + 1
     while start > 0 and share_a_group(windows[start - 1], windows[at]) { start -= 1 }
     while end < windows.size and share_a_group(windows[end], windows[at]) { end += 1 }
     nearer = if at - start <= end - at { start } else { end }
-    if 0 < nearer < windows.size { moved.push(nearer) }
+    if (moved.last() else 0) < nearer < windows.size { moved.push(nearer) }
   }
 
-  moved.dedup()
   moved
 }
 
 // How many groups these breaks spread over more than one row.
 pub fn groups_cut(breaks: [Size], windows: [Window]) -> Size {
+  proved require is_cut(breaks, windows.size)
+
   inside = breaks.filter(at => share_a_group(windows[at - 1], windows[at]))
   Set.of(inside.map(at => windows[at].group)).size
 }

@@ -1,6 +1,7 @@
 // Given which windows share a row, finds the largest zoom that fits and places their previews.
 part proofs/rows
 
+import ./cut_rules { is_cut }
 import ./geometry { Length, Rect, doubled_center_x }
 import ./homes { Homes }
 import ./input { Window }
@@ -22,10 +23,10 @@ spec fn is_left_to_right(windows: [Window]) -> Bool {
   }
 }
 
-// Starts a new row at each of the positions in `breaks`, which have to rise. Returns the previews
+// Starts a new row at each of the positions in `breaks`. Returns the previews
 // in reading order, or none if those rows don't fit at any zoom.
 pub fn Stage.lay_out(self, windows: [Window], breaks: [Size]) -> List<Preview>? {
-  proved require @sizer.is_for(windows)
+  proved require @sizer.is_for(windows) and is_cut(breaks, windows.size)
   claim if result is some(previews) { is_to_scale(previews, windows, @sizer.options) }
   claim if result is some(previews) {
     is_permutation(previews.map(preview => preview.window), windows)
@@ -45,6 +46,8 @@ pub fn Stage.lay_out(self, windows: [Window], breaks: [Size]) -> List<Preview>? 
 
 // Whether those rows fit at this zoom, so that `lay_out` would give them at least that.
 pub fn Stage.allows(self, windows: [Window], breaks: [Size], zoom: Zoom) -> Bool {
+  proved require is_cut(breaks, windows.size)
+
   @has_room_for(@measure(split_and_sort(windows, breaks), zoom))
 }
 

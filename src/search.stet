@@ -1,5 +1,6 @@
 // Chooses which windows share a row. Whatever it proposes, rows.stet keeps the package's rules.
 import ./breaks { even_breaks, existing_breaks, groups_cut, natural_breaks, outside_groups }
+import ./cut_rules { is_cut }
 import ./geometry { Rect }
 import ./homes { Homes }
 import ./input { Options, Window }
@@ -42,6 +43,7 @@ pub fn best_previews(windows: [Window], area: Rect, options: Options) -> List<Pr
 
 fn highest_scoring(stage: Stage, windows: [Window], proposed: [List<Size>]) -> List<Preview>? {
   proved require stage.sizer.is_for(windows) and stage.gap == stage.sizer.options.gap
+  proved require are_cuts(proposed, windows)
   claim if result is some(previews) {
     is_overview_of(previews, windows, stage.area, stage.sizer.options)
   }
@@ -64,6 +66,9 @@ fn proposals(
   anchors: Anchors,
   best: Wrapping,
 ) -> List<List<Size>> {
+  proved require is_cut(best.breaks, windows.size)
+  claim are_cuts(result, windows) and result.has(best.breaks)
+
   Wrapping { zoom, breaks: tightest } = best
 
   // Even an empty window counts for something, so that a crowd of them is shared out too.
@@ -74,11 +79,18 @@ fn proposals(
   var found: List<List<Size>> = [tightest]
   found.push_unique(existing_breaks(windows))
   for row_count in fewest..=most {
+    invariant are_cuts(found, windows) and found.has(tightest)
+
     found.push_unique(even_breaks(widths, row_count))
     found.push_unique(natural_breaks(levels, row_count))
   }
 
-  for breaks in copy found { found.push_unique(outside_groups(breaks, windows)) }
+  for breaks in copy found {
+    invariant are_cuts(found, windows) and found.has(tightest)
+
+    found.push_unique(outside_groups(breaks, windows))
+  }
+
   found
 }
 
@@ -90,13 +102,18 @@ fn finalists(
   proposed: [List<Size>],
   floor: Zoom,
 ) -> List<List<Size>> {
-  proved require not windows.is_empty()
+  proved require not windows.is_empty() and are_cuts(proposed, windows)
+  claim are_cuts(result, windows)
 
   var found = copy proposed
-  if tightest_whole_groups(stage, windows, floor) is some(whole) { found.push_unique(whole.breaks) }
+  if tightest_whole_groups(stage, windows, floor) is some(whole) { found.push_unique(whole) }
   found.retain(breaks => stage.allows(windows, breaks, floor))
   fewest = found.map(breaks => groups_cut(breaks, windows)).min()
   found.filter(breaks => groups_cut(breaks, windows) == fewest)
+}
+
+spec fn are_cuts(cuts: [List<Size>], windows: [Window]) -> Bool {
+  every breaks in cuts { is_cut(breaks, windows.size) }
 }
 
 spec fn is_overview_of(

@@ -1,5 +1,6 @@
 // Finds the rows that allow the largest previews, for windows in their top-to-bottom order.
-import ./input { Window }
+import ./cut_rules { is_cut }
+import ./input { Window, share_a_group }
 import ./rows { Stage, largest_zoom }
 import ./tile { Zoom }
 import ./wrap { Block, tightest_breaks }
@@ -10,50 +11,87 @@ pub data Wrapping { breaks: List<Size>, zoom: Zoom }
 // Cuts between any two windows. Returns none if no rows fit.
 pub fn tightest_rows(stage: Stage, windows: [Window]) -> Wrapping? {
   proved require not windows.is_empty()
+  claim if result is some(best) { is_cut(best.breaks, windows.size) }
 
-  wrap_runs(stage, windows.chunks(1).list())
+  zoom = largest_zoom(stage.sizer.life_size, zoom => wrap_windows(stage, windows, zoom) is not none)
+  Wrapping { breaks: try wrap_windows(stage, windows, zoom), zoom }
+}
+
+fn wrap_windows(stage: Stage, windows: [Window], zoom: Zoom) -> List<Size>? {
+  proved require not windows.is_empty()
+
+  blocks = windows.map(window => {
+    tile = stage.sizer.tile(window, zoom)
+    Block { width: tile.width, height: tile.height }
+  })
+
+  tightest_breaks(blocks, stage.area.extent(), stage.gap)
 }
 
 // Only cuts a group if it's too wide for a row at the floor. Returns none if no such rows fit.
-pub fn tightest_whole_groups(stage: Stage, windows: [Window], floor: Zoom) -> Wrapping? {
+pub fn tightest_whole_groups(stage: Stage, windows: [Window], floor: Zoom) -> List<Size>? {
   proved require not windows.is_empty()
+  claim if result is some(breaks) { is_cut(breaks, windows.size) }
 
-  var runs = List<[Window]>()
-  for members in windows.chunks_by(window => window.group) {
-    if members[0].group is none or block_of(stage, members, floor).width > stage.area.width {
-      runs.append(members.chunks(1).list())
-    } else {
-      runs.push(members)
+  edges = run_edges(stage, windows, floor)
+  zoom =
+    largest_zoom(stage.sizer.life_size, zoom => wrap_runs(stage, windows, edges, zoom) is not none)
+  run_breaks = try wrap_runs(stage, windows, edges, zoom)
+  run_breaks.map(at => edges[at])
+}
+
+// Where each run of windows that has to share a row starts, and then where the last one ends.
+fn run_edges(stage: Stage, windows: [Window], floor: Zoom) -> List<Size> {
+  claim are_edges(result, windows.size)
+
+  var edges: List<Size> = [0], start = 0
+  for end in 1..windows.size + 1 {
+    invariant 0 <= start < end and are_edges(edges, start)
+    invariant end <= windows.size or start == windows.size
+
+    if end < windows.size and share_a_group(windows[start], windows[end]) { continue }
+    if block_of(stage, windows[start..end], floor).width > stage.area.width {
+      for at in start + 1..end {
+        invariant are_edges(edges, at - 1)
+
+        edges.push(at)
+      }
     }
+
+    edges.push(end)
+    start = end
   }
 
-  wrap_runs(stage, runs)
+  edges
 }
 
-// Each run of windows stays in one row.
-fn wrap_runs(stage: Stage, runs: [[Window]]) -> Wrapping? {
-  proved require not runs.is_empty()
-
-  zoom = largest_zoom(stage.sizer.life_size, zoom => wrap_at(stage, runs, zoom) is not none)
-  run_breaks = try wrap_at(stage, runs, zoom)
-  var starts: List<Size> = [0]
-  for at, run in runs { starts.push(starts[at] + run.size) }
-  Wrapping { breaks: run_breaks.map(at => starts[at]), zoom }
+spec fn are_edges(edges: [Size], count: Int) -> Bool {
+  edges.first() == 0 and edges.last() == count and every j, edge in edges {
+    edge <= count and every i in 0..j { edges[i] < edge }
+  }
 }
 
-fn wrap_at(stage: Stage, runs: [[Window]], zoom: Zoom) -> List<Size>? {
-  proved require not runs.is_empty()
+// Returns the numbers of the runs that start the rows after the first.
+fn wrap_runs(stage: Stage, windows: [Window], edges: [Size], zoom: Zoom) -> List<Size>? {
+  proved require not windows.is_empty() and are_edges(edges, windows.size)
+  claim if result is some(breaks) { is_cut(breaks, edges.size - 1) }
 
-  tightest_breaks(runs.map(run => block_of(stage, run, zoom)), stage.area.extent(), stage.gap)
+  blocks =
+    List.filled_by(edges.size - 1, at => block_of(stage, windows[edges[at]..edges[at + 1]], zoom))
+  tightest_breaks(blocks, stage.area.extent(), stage.gap)
 }
 
-// The room that these windows take side by side.
+// The room that these windows take side by side. It stops measuring once they're too wide for a
+// row.
 fn block_of(stage: Stage, windows: [Window], zoom: Zoom) -> Block {
+  proved require not windows.is_empty()
+
   var width = -stage.gap, height: Size = 0
   for window in windows {
     tile = stage.sizer.tile(window, zoom)
     width += stage.gap + tile.width
     height = max(height, tile.height)
+    if width > stage.area.width { break }
   }
 
   Block { width, height }
