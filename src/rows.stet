@@ -1,8 +1,11 @@
 // Given which windows share a row, finds the largest zoom that fits and places their previews.
 part proofs/rows
 
-import ./cut_rules { is_cut }
-import ./geometry { Length, Rect, doubled_center_x }
+import ./bisection { Bisection }
+import ./cut_rules {
+  height_of, is_cut, row_height, row_start, row_width, rows_fit, stack_height, width_of,
+}
+import ./geometry { Extent, Length, Rect, doubled_center_x }
 import ./homes { Homes }
 import ./input { Window }
 import ./preview { Preview, preview_at }
@@ -10,12 +13,19 @@ import ./rules { is_captioned, is_centered_left_of, is_in_reading_order, is_insi
 import ./size_rules { Scale, is_to_scale, long_side_of, longest_preview, longest_window }
 import ./spread { Item, spread }
 import ./tile { Sizer, Tile, Zoom }
+import ./wrap { Block }
 
 // What stays the same for all of the arrangements that are tried.
 pub data Stage { area: Rect, gap: Length, sizer: Sizer, homes: Homes }
 
+// Whether these rows fit in the area at this zoom.
+pub spec fn Stage.cut_fits(self, windows: [Window], breaks: [Size], zoom: Int) -> Bool {
+  rows_fit(@sizer.scale(zoom).blocks(windows), breaks, @area.extent(), @gap)
+}
+
 type Row { tiles: List<Tile>, height: Size }
   claim every tile in @tiles { tile.height <= @height }
+  claim @height == 0 or any tile in @tiles { tile.height == @height }
 
 spec fn is_left_to_right(windows: [Window]) -> Bool {
   every j in 0..windows.size {
@@ -35,9 +45,30 @@ pub fn Stage.lay_out(self, windows: [Window], breaks: [Size]) -> List<Preview>? 
       and every preview in previews { is_captioned(preview, @sizer.options) }
   }
 
+  // No zoom that fits is passed over.
+  claim every zoom in 1..@sizer.life_size + 1 {
+    if @cut_fits(windows, breaks, zoom) {
+      result is some(previews) and longest_preview(previews) >= min(zoom, longest_window(windows))
+    }
+  }
+
+  claim if result is some(previews) {
+    @cut_fits(windows, breaks, max(1, longest_preview(previews)))
+  }
+
   lineups = split_and_sort(windows, breaks)
-  zoom = largest_zoom(@sizer.life_size, zoom => @has_room_for(@measure(lineups, zoom)))
+  zoom = @largest_zoom(lineups)
+  proof lineups_fit_as_cut(self, lineups, windows, breaks, zoom)
+  proof lineups_fit_as_cut(self, lineups, windows, breaks, zoom + 1)
+  prove every larger in 1..@sizer.life_size + 1 {
+    if @cut_fits(windows, breaks, larger) { larger <= zoom and @cut_fits(windows, breaks, zoom) }
+  } by {
+    smaller_zoom_fits(self, windows, breaks, min(zoom + 1, larger), larger)
+    smaller_zoom_fits(self, windows, breaks, 1, larger)
+  }
+
   rows = @measure(lineups, zoom)
+  proof rows_fit_as_lineups(self, rows, lineups, zoom)
   if not @has_room_for(rows) { return none }
   previews = @place(rows, proof_only(@sizer.scale(zoom)))
   proof zoom_is_longest(previews, windows, @sizer, zoom)
@@ -47,29 +78,48 @@ pub fn Stage.lay_out(self, windows: [Window], breaks: [Size]) -> List<Preview>? 
 // Whether those rows fit at this zoom, so that `lay_out` would give them at least that.
 pub fn Stage.allows(self, windows: [Window], breaks: [Size], zoom: Zoom) -> Bool {
   proved require is_cut(breaks, windows.size)
+  claim result == @cut_fits(windows, breaks, zoom)
 
-  @has_room_for(@measure(split_and_sort(windows, breaks), zoom))
+  lineups = split_and_sort(windows, breaks)
+  proof lineups_fit_as_cut(self, lineups, windows, breaks, zoom)
+  @lineups_fit(lineups, zoom)
 }
 
-// Returns the largest zoom up to the limit that fits, or else the smallest zoom.
-pub fn largest_zoom(limit: Zoom, fits: fn(Zoom) -> Bool) -> Zoom {
-  var low = 1, high = Int(limit)
-  while low < high {
-    decreases high - low
+fn Stage.lineups_fit(self, lineups: [List<Window>], zoom: Zoom) -> Bool {
+  claim result == @holds(lineups, zoom)
 
-    middle = (low + high + 1) / 2
-    if fits(middle) { low = middle } else { high = middle - 1 }
+  rows = @measure(lineups, zoom)
+  proof rows_fit_as_lineups(self, rows, lineups, zoom)
+  @has_room_for(rows)
+}
+
+// Returns the largest zoom at which the lineups fit, or else the smallest zoom.
+fn Stage.largest_zoom(self, lineups: [List<Window>]) -> Zoom {
+  claim result <= @sizer.life_size and (result == 1 or @holds(lineups, result))
+  claim result == @sizer.life_size or not @holds(lineups, result + 1)
+
+  var search = Bisection(@sizer.life_size)
+  while search.next() is some(zoom) {
+    decreases search.high - search.low
+    invariant search.high <= @sizer.life_size and (search.low == 1 or @holds(lineups, search.low))
+    invariant search.high == @sizer.life_size or not @holds(lineups, search.high + 1)
+
+    search.record(zoom, @lineups_fit(lineups, zoom))
   }
 
-  low
+  search.low
 }
 
 fn split_and_sort(windows: [Window], breaks: [Size]) -> List<List<Window>> {
+  proved require is_cut(breaks, windows.size)
+  claim result.size == breaks.size + 1 and are_rows_of(result, windows, breaks)
   claim is_permutation(result.flat_map(lineup => lineup), windows)
   claim every lineup in result { is_left_to_right(lineup) }
 
   var lineups = List<List<Window>>(), start = 0
-  for end in breaks {
+  for row, end in breaks {
+    invariant lineups.size == row and start == row_start(breaks, row, windows.size)
+    invariant are_rows_of(lineups, windows, breaks)
     invariant is_permutation(lineups.flat_map(lineup => lineup), windows[..start])
 
     lineups.push(left_to_right(windows[start..end]))

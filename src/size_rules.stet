@@ -2,6 +2,7 @@
 import ./geometry { Rect }
 import ./input { Options, Window }
 import ./preview { Preview }
+import ./wrap { Block }
 
 pub spec fn long_side_of(rect: Rect) -> Int { max(rect.width, rect.height) }
 
@@ -42,6 +43,22 @@ pub spec fn Scale.side(self, side: Int, real: Rect) -> Int {
   long = long_side_of(real)
   if side >= long { return @long_side(real) }
   if side <= 0 { 0 } else { max(1, (side * @long_side(real) + long / 2) / long) }
+}
+
+// The room for a preview and its caption. A trimmed caption is only wider than the limit where its
+// preview is too.
+pub spec fn Scale.block(self, window: Window) -> Block {
+  Window { frame, caption, .. } = window
+  caption_width = min(caption.width, @options.trim_captions_to else caption.width)
+  footer = if caption.height == 0 { 0 } else { @options.caption_gap + caption.height }
+  Block {
+    width: max(@side(frame.width, frame), caption_width),
+    height: @side(frame.height, frame) + footer,
+  }
+}
+
+pub spec fn Scale.blocks(self, windows: [Window]) -> [Block] {
+  windows.map(window => @block(window))
 }
 
 pub spec fn Scale.gives(self, width: Int, height: Int, real: Rect) -> Bool {

@@ -1,7 +1,8 @@
 // Finds the rows that allow the largest previews, for windows in their top-to-bottom order.
+import ./bisection { Bisection }
 import ./cut_rules { is_cut }
 import ./input { Window, share_a_group }
-import ./rows { Stage, largest_zoom }
+import ./rows { Stage }
 import ./tile { Zoom }
 import ./wrap { Block, tightest_breaks }
 
@@ -13,8 +14,14 @@ pub fn tightest_rows(stage: Stage, windows: [Window]) -> Wrapping? {
   proved require not windows.is_empty()
   claim if result is some(best) { is_cut(best.breaks, windows.size) }
 
-  zoom = largest_zoom(stage.sizer.life_size, zoom => wrap_windows(stage, windows, zoom) is not none)
-  Wrapping { breaks: try wrap_windows(stage, windows, zoom), zoom }
+  var search = Bisection(stage.sizer.life_size)
+  while search.next() is some(zoom) {
+    decreases search.high - search.low
+
+    search.record(zoom, wrap_windows(stage, windows, zoom) is not none)
+  }
+
+  Wrapping { breaks: try wrap_windows(stage, windows, search.low), zoom: search.low }
 }
 
 fn wrap_windows(stage: Stage, windows: [Window], zoom: Zoom) -> List<Size>? {
@@ -34,9 +41,14 @@ pub fn tightest_whole_groups(stage: Stage, windows: [Window], floor: Zoom) -> Li
   claim if result is some(breaks) { is_cut(breaks, windows.size) }
 
   edges = run_edges(stage, windows, floor)
-  zoom =
-    largest_zoom(stage.sizer.life_size, zoom => wrap_runs(stage, windows, edges, zoom) is not none)
-  run_breaks = try wrap_runs(stage, windows, edges, zoom)
+  var search = Bisection(stage.sizer.life_size)
+  while search.next() is some(zoom) {
+    decreases search.high - search.low
+
+    search.record(zoom, wrap_runs(stage, windows, edges, zoom) is not none)
+  }
+
+  run_breaks = try wrap_runs(stage, windows, edges, search.low)
   run_breaks.map(at => edges[at])
 }
 

@@ -24,7 +24,8 @@ pub spec fn Tile.is_sized(self, scale: Scale) -> Bool {
   options = scale.options
   scale.gives(@picture.width, @picture.height, @window.frame)
     and is_room_for_title(@caption, @picture.width, @window, options)
-    and (@caption.height == 0 or @height == @picture.height + options.caption_gap + @caption.height)
+    and @width == scale.block(@window).width
+    and @height == scale.block(@window).height
 }
 
 // How far the picture is from the tile's left edge.

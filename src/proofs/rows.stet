@@ -20,3 +20,162 @@ proof fn zoom_is_longest(previews: [Preview], windows: [Window], sizer: Sizer, z
     if long_side_of(preview.window.frame) == sizer.life_size { long_side_of(preview.frame) == zoom }
   }
 }
+
+// Whether each lineup has the windows of that row of the cut, in any order.
+spec fn are_rows_of(lineups: [List<Window>], windows: [Window], breaks: [Size]) -> Bool {
+  every row, lineup in lineups {
+    start = row_start(breaks, row, windows.size)
+    end = row_start(breaks, row + 1, windows.size)
+    0 <= start < end <= windows.size and is_permutation(lineup, windows[start..end])
+  }
+}
+
+spec fn lineup_width(lineup: [Window], scale: Scale, gap: Int) -> Int {
+  lineup.sum(window => scale.block(window).width + gap)
+}
+
+spec fn lineup_height(lineup: [Window], scale: Scale) -> Int {
+  claim result >= 0 and every window in lineup { scale.block(window).height <= result }
+  claim result == 0 or any window in lineup { scale.block(window).height == result }
+
+  height_of(scale.blocks(lineup), 0, lineup.size)
+}
+
+// Whether the lineups fit in the area at this zoom.
+spec fn Stage.holds(self, lineups: [List<Window>], zoom: Int) -> Bool {
+  scale = @sizer.scale(zoom)
+  lineups.sum(lineup => lineup_height(lineup, scale) + @gap) <= @area.height + @gap
+    and every lineup in lineups { lineup_width(lineup, scale, @gap) <= @area.width + @gap }
+}
+
+proof fn row_is_as_large(row: Row, scale: Scale, gap: Int) {
+  require row.is_sized(scale)
+  claim row.tiles.sum(tile => tile.width + gap) == lineup_width(row.windows(), scale, gap)
+  claim row.height == lineup_height(row.windows(), scale)
+}
+
+proof fn rows_fit_as_lineups(stage: Stage, rows: [Row], lineups: [List<Window>], zoom: Int) {
+  spec scale = stage.sizer.scale(zoom)
+
+  require rows.size == lineups.size
+  require every i, row in rows { row.windows() == lineups[i] and row.is_sized(scale) }
+
+  claim stage.fits(rows) == stage.holds(lineups, zoom)
+
+  prove every i, row in rows {
+    row.height == lineup_height(lineups[i], scale)
+      and row.tiles.sum(tile => tile.width + stage.gap)
+        == lineup_width(lineups[i], scale, stage.gap)
+  } by {
+    row_is_as_large(row, scale, stage.gap)
+  }
+
+  prove rows.sum(row => row.height + stage.gap)
+    == lineups.sum(lineup => lineup_height(lineup, scale) + stage.gap)
+}
+
+// The order within a row makes no difference to its size.
+proof fn lineup_is_as_large(
+  lineup: [Window],
+  windows: [Window],
+  start: Int,
+  end: Int,
+  scale: Scale,
+  gap: Int,
+) {
+  require 0 <= start <= end <= windows.size and is_permutation(lineup, windows[start..end])
+  claim lineup_width(lineup, scale, gap) == width_of(scale.blocks(windows), start, end, gap)
+  claim lineup_height(lineup, scale) == height_of(scale.blocks(windows), start, end)
+
+  prove scale.blocks(windows)[start..end] == scale.blocks(windows[start..end])
+  prove lineup_width(lineup, scale, gap) == lineup_width(windows[start..end], scale, gap)
+  prove lineup_height(lineup, scale) == lineup_height(windows[start..end], scale)
+}
+
+proof fn lineups_fit_as_cut(
+  stage: Stage,
+  lineups: [List<Window>],
+  windows: [Window],
+  breaks: [Size],
+  zoom: Int,
+) {
+  require is_cut(breaks, windows.size)
+  require lineups.size == breaks.size + 1 and are_rows_of(lineups, windows, breaks)
+  claim stage.holds(lineups, zoom) == stage.cut_fits(windows, breaks, zoom)
+
+  scale = stage.sizer.scale(zoom)
+  blocks = scale.blocks(windows)
+  prove every row, lineup in lineups {
+    lineup_width(lineup, scale, stage.gap) == row_width(blocks, breaks, row, stage.gap)
+      and lineup_height(lineup, scale) == row_height(blocks, breaks, row)
+  } by {
+    lineup_is_as_large(
+      lineup,
+      windows,
+      row_start(breaks, row, windows.size),
+      row_start(breaks, row + 1, windows.size),
+      scale,
+      stage.gap,
+    )
+  }
+
+  prove every rows in 0..lineups.size + 1 {
+    lineups[..rows].sum(lineup => lineup_height(lineup, scale) + stage.gap)
+      == stack_height(blocks, breaks, rows, stage.gap)
+  }
+}
+
+// Rows that fit still do at any smaller zoom, which is why a binary search finds the largest.
+pub proof fn smaller_zoom_fits(
+  stage: Stage,
+  windows: [Window],
+  breaks: [Size],
+  small: Int,
+  large: Int,
+) {
+  require 1 <= small <= large
+  claim if stage.cut_fits(windows, breaks, large) { stage.cut_fits(windows, breaks, small) }
+
+  (a, b) = (stage.sizer.scale(small), stage.sizer.scale(large))
+  prove every window in windows {
+    a.block(window).width <= b.block(window).width
+      and a.block(window).height <= b.block(window).height
+  } by {
+    side_grows(a, b, window.frame.width, window.frame)
+    side_grows(a, b, window.frame.height, window.frame)
+  }
+
+  smaller_blocks_fit(a.blocks(windows), b.blocks(windows), breaks, stage.area.extent(), stage.gap)
+}
+
+proof fn side_grows(small: Scale, large: Scale, side: Int, real: Rect) {
+  require small.life == large.life and small.options == large.options
+  require 1 <= small.length <= large.length
+  claim small.side(side, real) <= large.side(side, real)
+
+  prove small.long_side(real) <= large.long_side(real)
+}
+
+proof fn smaller_blocks_fit(
+  small: [Block],
+  large: [Block],
+  breaks: [Size],
+  room: Extent,
+  gap: Int,
+) {
+  require small.size == large.size
+  require every i, block in small {
+    block.width <= large[i].width and block.height <= large[i].height
+  }
+
+  claim if rows_fit(large, breaks, room, gap) { rows_fit(small, breaks, room, gap) }
+
+  prove every row in 0..breaks.size + 1 {
+    row_width(small, breaks, row, gap) <= row_width(large, breaks, row, gap)
+      and row_height(small, breaks, row) <= row_height(large, breaks, row)
+  }
+
+  prove every rows in 0..breaks.size + 2 {
+    stack_height(small, breaks, rows, gap) <= stack_height(large, breaks, rows, gap)
+  }
+}
