@@ -26,5 +26,7 @@ pub fn Rect.right(self) -> Coordinate { @x + @width }
 pub fn Rect.bottom(self) -> Coordinate { @y + @height }
 
 // Centers are doubled, so that those half a pixel apart still compare correctly.
-pub fn doubled_center_x(rect: Rect) -> Int { 2 * rect.x + rect.width }
-pub fn doubled_center_y(rect: Rect) -> Int { 2 * rect.y + rect.height }
+pub type DoubledCoordinate = Int where 2 * (-max_pixels - 1) <= it <= 2 * max_pixels
+
+pub fn doubled_center_x(rect: Rect) -> DoubledCoordinate { 2 * rect.x + rect.width }
+pub fn doubled_center_y(rect: Rect) -> DoubledCoordinate { 2 * rect.y + rect.height }

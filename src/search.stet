@@ -67,6 +67,7 @@ fn proposals(
   best: Wrapping,
 ) -> List<List<Size>> {
   proved require is_cut(best.breaks, windows.size)
+    and every window in windows { anchors.knows(window) }
   claim are_cuts(result, windows) and result.has(best.breaks)
 
   Wrapping { zoom, breaks: tightest } = best
