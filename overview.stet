@@ -13,7 +13,7 @@ import ./src/rules {
   is_nearest_in_row, is_next_toward, lies_toward,
 }
 import ./src/search { best_previews }
-import ./src/size_rules { is_to_scale }
+import ./src/size_rules { can_fit, is_to_scale, reaches_floor }
 
 pub type Coordinate = geometry.Coordinate
 pub type Length = geometry.Length
@@ -55,6 +55,15 @@ pub fn arrange(windows: [Window], area: Rect, options: Options = Options {}) -> 
   claim if succeeds {
     is_permutation(result.previews.map(preview => preview.window), windows)
   }
+
+  // Windows are refused exactly when no cut into rows fits, even with a pixel for each preview.
+  claim (fails :no_room)
+    == (has_distinct_ids(windows)
+      and not windows.is_empty()
+      and not can_fit(windows, area, options, 1))
+
+  // The longest preview is at least four fifths of the best length.
+  claim if succeeds { reaches_floor(result.previews, windows, area, options) }
 
   // All windows shrink by one factor, except that a small one stops at the recognizable size.
   claim if succeeds { is_to_scale(result.previews, windows, options) }

@@ -20,7 +20,27 @@ pub data Stage { area: Rect, gap: Length, sizer: Sizer, homes: Homes }
 
 // Whether these rows fit in the area at this zoom.
 pub spec fn Stage.cut_fits(self, windows: [Window], breaks: [Size], zoom: Int) -> Bool {
+  opaque
+
+  claim if result { is_cut(breaks, windows.size) }
+
   rows_fit(@sizer.scale(zoom).blocks(windows), breaks, @area.extent(), @gap)
+}
+
+pub spec fn Stage.can_fit(self, windows: [Window], zoom: Int) -> Bool {
+  any breaks: List<Size> { @cut_fits(windows, breaks, zoom) }
+}
+
+// Whether the previews are as large as these rows allow.
+pub spec fn Stage.is_filled_by(
+  self,
+  previews: [Preview],
+  windows: [Window],
+  breaks: [Size],
+) -> Bool {
+  every zoom in 1..longest_window(windows) + 1 {
+    @cut_fits(windows, breaks, zoom) == (zoom <= longest_preview(previews))
+  }
 }
 
 type Row { tiles: List<Tile>, height: Size }
@@ -45,15 +65,9 @@ pub fn Stage.lay_out(self, windows: [Window], breaks: [Size]) -> List<Preview>? 
       and every preview in previews { is_captioned(preview, @sizer.options) }
   }
 
-  // No zoom that fits is passed over.
+  claim if result is some(previews) { @is_filled_by(previews, windows, breaks) }
   claim every zoom in 1..@sizer.life_size + 1 {
-    if @cut_fits(windows, breaks, zoom) {
-      result is some(previews) and longest_preview(previews) >= min(zoom, longest_window(windows))
-    }
-  }
-
-  claim if result is some(previews) {
-    @cut_fits(windows, breaks, max(1, longest_preview(previews)))
+    if @cut_fits(windows, breaks, zoom) { result is not none }
   }
 
   lineups = split_and_sort(windows, breaks)
@@ -65,6 +79,12 @@ pub fn Stage.lay_out(self, windows: [Window], breaks: [Size]) -> List<Preview>? 
   } by {
     smaller_zoom_fits(self, windows, breaks, min(zoom + 1, larger), larger)
     smaller_zoom_fits(self, windows, breaks, 1, larger)
+  }
+
+  prove every smaller in 1..zoom + 1 {
+    if @cut_fits(windows, breaks, zoom) { @cut_fits(windows, breaks, smaller) }
+  } by {
+    smaller_zoom_fits(self, windows, breaks, smaller, zoom)
   }
 
   rows = @measure(lineups, zoom)

@@ -1,15 +1,18 @@
 // Chooses which windows share a row. Whatever it proposes, rows.stet keeps the package's rules.
+part proofs/search
+
 import ./breaks { even_breaks, existing_breaks, groups_cut, natural_breaks, outside_groups }
 import ./cut_rules { is_cut }
 import ./geometry { Rect }
 import ./homes { Homes }
 import ./input { Options, Window }
 import ./order { Anchors, top_to_bottom }
+import ./order_rules { is_top_to_bottom, only_one_order }
 import ./preview { Preview }
-import ./rows { Stage }
-import ./rules { is_captioned, is_in_reading_order, is_inside }
+import ./rows { Stage, smaller_zoom_can_fit, smaller_zoom_fits }
+import ./rules { has_distinct_ids, is_captioned, is_in_reading_order, is_inside }
 import ./score { score }
-import ./size_rules { is_to_scale }
+import ./size_rules { can_fit, is_to_scale, longest_preview, longest_window, reaches_floor }
 import ./tightest { Wrapping, tightest_rows, tightest_whole_groups }
 import ./tile { Sizer, Zoom }
 
@@ -18,7 +21,10 @@ const row_count_reach = 3
 
 // Returns the previews in reading order, or none if there's no room for them.
 pub fn best_previews(windows: [Window], area: Rect, options: Options) -> List<Preview>? {
+  proved require has_distinct_ids(windows)
   claim if result is some(previews) { is_overview_of(previews, windows, area, options) }
+  claim if result is some(previews) { reaches_floor(previews, windows, area, options) }
+  claim (result is not none) == (windows.is_empty() or can_fit(windows, area, options, 1))
 
   if windows.is_empty() { return List<Preview>() }
   stage = Stage {
@@ -30,13 +36,16 @@ pub fn best_previews(windows: [Window], area: Rect, options: Options) -> List<Pr
 
   anchors = Anchors(windows)
   ordered = top_to_bottom(windows, anchors)
+  proof stage_is_faithful(stage, ordered, windows, area, options)
   best = try tightest_rows(stage, ordered)
+  proof smaller_zoom_can_fit(stage, ordered, 1, best.zoom)
   proposed = proposals(stage, ordered, anchors, best)
   favorite = try highest_scoring(stage, ordered, proposed)
 
   // The score will trade any amount of size for short moves and whole groups, so there's a floor.
   // A zoom is the length of the longest preview, which makes the best zoom the best length.
   floor = (4 * best.zoom).ceil_div(5)
+  proof smaller_zoom_fits(stage, ordered, best.breaks, floor, best.zoom)
   if favorite.any(preview => preview.frame.extent().long_side() >= floor) { return favorite }
   highest_scoring(stage, ordered, finalists(stage, ordered, proposed, floor))
 }
@@ -48,8 +57,25 @@ fn highest_scoring(stage: Stage, windows: [Window], proposed: [List<Size>]) -> L
     is_overview_of(previews, windows, stage.area, stage.sizer.options)
   }
 
+  claim every zoom in 1..stage.sizer.life_size + 1 {
+    if proposed.any(breaks => stage.cut_fits(windows, breaks, zoom)) { result is not none }
+  }
+
+  claim if result is some(previews) { is_as_large_as_one_of(previews, stage, windows, proposed) }
+
   var best: List<Preview>? = none, best_score = 0.0
-  for breaks in proposed {
+  for at, breaks in proposed {
+    invariant if best is some(previews) {
+      is_overview_of(previews, windows, stage.area, stage.sizer.options)
+        and is_as_large_as_one_of(previews, stage, windows, proposed)
+    }
+
+    invariant every zoom in 1..stage.sizer.life_size + 1 {
+      every i in 0..at {
+        best is not none or not stage.cut_fits(windows, proposed[i], zoom)
+      }
+    }
+
     previews = stage.lay_out(windows, breaks) else continue
     points = score(previews, stage)
     if best is none or points > best_score { (best, best_score) = (previews, points) }
@@ -105,12 +131,25 @@ fn finalists(
 ) -> List<List<Size>> {
   proved require not windows.is_empty() and are_cuts(proposed, windows)
   claim are_cuts(result, windows)
+  claim every breaks in result { stage.cut_fits(windows, breaks, floor) }
+  claim if proposed.any(breaks => stage.cut_fits(windows, breaks, floor)) { not result.is_empty() }
 
   var found = copy proposed
   if tightest_whole_groups(stage, windows, floor) is some(whole) { found.push_unique(whole) }
-  found.retain(breaks => stage.allows(windows, breaks, floor))
-  fewest = found.map(breaks => groups_cut(breaks, windows)).min()
-  found.filter(breaks => groups_cut(breaks, windows) == fewest)
+  var kept = List<List<Size>>(), fewest = 0
+  for at, breaks in found {
+    invariant every each in kept { stage.cut_fits(windows, each, floor) }
+    invariant every i in 0..at {
+      not kept.is_empty() or not stage.cut_fits(windows, found[i], floor)
+    }
+
+    if not stage.allows(windows, breaks, floor) { continue }
+    cut = groups_cut(breaks, windows)
+    if kept.is_empty() or cut < fewest { (kept, fewest) = ([], cut) }
+    if cut == fewest { kept.push(breaks) }
+  }
+
+  kept
 }
 
 spec fn are_cuts(cuts: [List<Size>], windows: [Window]) -> Bool {

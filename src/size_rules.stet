@@ -1,6 +1,8 @@
 // The terms that the claims about sizes are written in. They share no code with what they judge.
+import ./cut_rules { rows_fit }
 import ./geometry { Rect }
 import ./input { Options, Window }
+import ./order_rules { is_top_to_bottom }
 import ./preview { Preview }
 import ./wrap { Block }
 
@@ -76,4 +78,29 @@ pub spec fn is_to_scale(previews: [Preview], windows: [Window], options: Options
   Scale { life: longest_window(windows), length: longest_preview(previews), options }.covers(
     previews
   )
+}
+
+// Whether some cut of the top-to-bottom order into rows fits in the area, when the longest window's
+// preview has this length. The best length is the greatest that does, up to life size.
+pub spec fn can_fit(windows: [Window], area: Rect, options: Options, length: Int) -> Bool {
+  opaque
+
+  scale = Scale { life: max(1, longest_window(windows)), length, options }
+  any ordered: List<Window> {
+    is_top_to_bottom(ordered, windows) and any breaks: List<Size> {
+      rows_fit(scale.blocks(ordered), breaks, area.extent(), options.gap)
+    }
+  }
+}
+
+// Whether the longest preview is at least four fifths of every length that can fit.
+pub spec fn reaches_floor(
+  previews: [Preview],
+  windows: [Window],
+  area: Rect,
+  options: Options,
+) -> Bool {
+  every length in 1..longest_window(windows) + 1 {
+    if can_fit(windows, area, options, length) { 5 * longest_preview(previews) >= 4 * length }
+  }
 }

@@ -2,7 +2,7 @@
 import ./bisection { Bisection }
 import ./cut_rules { is_cut }
 import ./input { Window, share_a_group }
-import ./rows { Stage }
+import ./rows { Stage, smaller_zoom_can_fit }
 import ./tile { Zoom }
 import ./wrap { Block, tightest_breaks }
 
@@ -12,13 +12,29 @@ pub data Wrapping { breaks: List<Size>, zoom: Zoom }
 // Cuts between any two windows. Returns none if no rows fit.
 pub fn tightest_rows(stage: Stage, windows: [Window]) -> Wrapping? {
   proved require not windows.is_empty()
-  claim if result is some(best) { is_cut(best.breaks, windows.size) }
+  claim if result is some(best) {
+    best.zoom <= stage.sizer.life_size and stage.cut_fits(windows, best.breaks, best.zoom)
+  }
+
+  claim every zoom in 1..stage.sizer.life_size + 1 {
+    if stage.can_fit(windows, zoom) { result is some(best) and zoom <= best.zoom }
+  }
 
   var search = Bisection(stage.sizer.life_size)
   while search.next() is some(zoom) {
     decreases search.high - search.low
+    invariant search.high <= stage.sizer.life_size
+    invariant search.low == 1 or stage.can_fit(windows, search.low)
+    invariant search.high == stage.sizer.life_size or not stage.can_fit(windows, search.high + 1)
 
     search.record(zoom, wrap_windows(stage, windows, zoom) is not none)
+  }
+
+  prove every zoom in 1..stage.sizer.life_size + 1 {
+    if stage.can_fit(windows, zoom) { zoom <= search.low and stage.can_fit(windows, search.low) }
+  } by {
+    smaller_zoom_can_fit(stage, windows, min(search.low + 1, zoom), zoom)
+    smaller_zoom_can_fit(stage, windows, 1, zoom)
   }
 
   Wrapping { breaks: try wrap_windows(stage, windows, search.low), zoom: search.low }
@@ -26,12 +42,15 @@ pub fn tightest_rows(stage: Stage, windows: [Window]) -> Wrapping? {
 
 fn wrap_windows(stage: Stage, windows: [Window], zoom: Zoom) -> List<Size>? {
   proved require not windows.is_empty()
+  claim if result is some(breaks) { stage.cut_fits(windows, breaks, zoom) }
+  claim (result is not none) == stage.can_fit(windows, zoom)
 
   blocks = windows.map(window => {
     tile = stage.sizer.tile(window, zoom)
     Block { width: tile.width, height: tile.height }
   })
 
+  prove blocks == stage.sizer.scale(zoom).blocks(windows)
   tightest_breaks(blocks, stage.area.extent(), stage.gap)
 }
 

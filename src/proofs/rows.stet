@@ -179,3 +179,14 @@ proof fn smaller_blocks_fit(
     stack_height(small, breaks, rows, gap) <= stack_height(large, breaks, rows, gap)
   }
 }
+
+pub proof fn smaller_zoom_can_fit(stage: Stage, windows: [Window], small: Int, large: Int) {
+  require 1 <= small <= large
+  claim if stage.can_fit(windows, large) { stage.can_fit(windows, small) }
+
+  prove every breaks: List<Size> {
+    if stage.cut_fits(windows, breaks, large) { stage.cut_fits(windows, breaks, small) }
+  } by {
+    smaller_zoom_fits(stage, windows, breaks, small, large)
+  }
+}
