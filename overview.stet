@@ -9,7 +9,7 @@ import ./src/input
 import ./src/neighbors
 import ./src/preview as placed
 import ./src/rules {
-  has_distinct_ids, is_captioned, is_gentle_removal, is_in_reading_order, is_inside,
+  fit_in_one_row, has_distinct_ids, is_captioned, is_gentle_removal, is_in_reading_order, is_inside,
   is_nearest_in_row, is_next_toward, lies_toward,
 }
 import ./src/search { best_previews }
@@ -61,6 +61,9 @@ pub fn arrange(windows: [Window], area: Rect, options: Options = Options {}) -> 
     == (has_distinct_ids(windows)
       and not windows.is_empty()
       and not can_fit(windows, area, options, 1))
+
+  // However that's worked out, nobody is left without an overview when a single row would do.
+  claim if has_distinct_ids(windows) and fit_in_one_row(windows, area, options) { succeeds }
 
   // The longest preview is at least four fifths of the best length.
   claim if succeeds { reaches_floor(result.previews, windows, area, options) }

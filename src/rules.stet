@@ -83,6 +83,14 @@ pub spec fn has_distinct_ids(windows: [Window]) -> Bool {
   }
 }
 
+// Whether there's room for all of the windows side by side, with a pixel and a whole caption each.
+pub spec fn fit_in_one_row(windows: [Window], area: Rect, options: Options) -> Bool {
+  windows.sum(window => max(1, window.caption.width) + options.gap) - options.gap <= area.width
+    and every window in windows {
+      1 + options.caption_gap + window.caption.height <= area.height
+    }
+}
+
 // Whether the preview at `to` lies in this direction from the one at `at`.
 pub spec fn lies_toward(previews: [Preview], at: Int, to: Int, direction: Direction) -> Bool {
   a = previews.get(at) else return false

@@ -2,7 +2,7 @@
 part proofs/search
 
 import ./breaks { even_breaks, existing_breaks, groups_cut, natural_breaks, outside_groups }
-import ./cut_rules { is_cut }
+import ./cut_rules { is_cut, row_height, row_width, rows_fit, stack_height }
 import ./geometry { Rect }
 import ./homes { Homes }
 import ./input { Options, Window }
@@ -10,9 +10,11 @@ import ./order { Anchors, top_to_bottom }
 import ./order_rules { is_top_to_bottom, only_one_order }
 import ./preview { Preview }
 import ./rows { Stage, smaller_zoom_can_fit, smaller_zoom_fits }
-import ./rules { has_distinct_ids, is_captioned, is_in_reading_order, is_inside }
+import ./rules { fit_in_one_row, has_distinct_ids, is_captioned, is_in_reading_order, is_inside }
 import ./score { score }
-import ./size_rules { can_fit, is_to_scale, longest_preview, longest_window, reaches_floor }
+import ./size_rules {
+  can_fit, is_to_scale, long_side_of, longest_preview, longest_window, reaches_floor,
+}
 import ./tightest { Wrapping, tightest_rows, tightest_whole_groups }
 import ./tile { Sizer, Zoom }
 
@@ -25,6 +27,7 @@ pub fn best_previews(windows: [Window], area: Rect, options: Options) -> List<Pr
   claim if result is some(previews) { is_overview_of(previews, windows, area, options) }
   claim if result is some(previews) { reaches_floor(previews, windows, area, options) }
   claim (result is not none) == (windows.is_empty() or can_fit(windows, area, options, 1))
+  claim if fit_in_one_row(windows, area, options) { result is not none }
 
   if windows.is_empty() { return List<Preview>() }
   stage = Stage {
@@ -37,6 +40,7 @@ pub fn best_previews(windows: [Window], area: Rect, options: Options) -> List<Pr
   anchors = Anchors(windows)
   ordered = top_to_bottom(windows, anchors)
   proof stage_is_faithful(stage, ordered, windows, area, options)
+  proof one_row_fits(stage, ordered, windows)
   best = try tightest_rows(stage, ordered)
   proof smaller_zoom_can_fit(stage, ordered, 1, best.zoom)
   proposed = proposals(stage, ordered, anchors, best)

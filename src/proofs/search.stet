@@ -34,3 +34,25 @@ proof fn stage_is_faithful(
     only_one_order(other, ordered, windows)
   }
 }
+
+proof fn one_row_fits(stage: Stage, ordered: [Window], windows: [Window]) {
+  require is_permutation(ordered, windows) and not windows.is_empty()
+  require stage.sizer.is_for(ordered) and stage.gap == stage.sizer.options.gap
+  claim if fit_in_one_row(windows, stage.area, stage.sizer.options) {
+    stage.cut_fits(ordered, [], 1)
+  }
+
+  scale = stage.sizer.scale(1)
+  prove every window in ordered {
+    scale.block(window).width <= max(1, window.caption.width)
+      and scale.block(window).height <= 1 + scale.options.caption_gap + window.caption.height
+  } by {
+    prove long_side_of(window.frame) <= scale.life
+    prove scale.long_side(window.frame) <= 1
+  }
+
+  blocks = scale.blocks(ordered)
+  prove row_width(blocks, [], 0, stage.gap)
+    <= ordered.sum(window => max(1, window.caption.width) + stage.gap)
+  prove stack_height(blocks, [], 1, stage.gap) == row_height(blocks, [], 0) + stage.gap
+}
