@@ -1,5 +1,6 @@
 // Ways to break a sequence into rows. Each returns where the rows after the first start.
 import ./cut_rules { is_cut }
+import ./geometry { DoubledCoordinate }
 import ./input { Window, share_a_group }
 
 // Makes the rows about equally wide. There are fewer of them if an item is wider than a whole row.
@@ -7,28 +8,28 @@ pub fn even_breaks(widths: [Int], row_count: Int) -> List<Size> {
   require widths.all(width => width > 0)
   claim is_cut(result, widths.size) or widths.is_empty()
 
-  share = F64(widths.sum()) / F64(row_count)
-  var breaks = List<Size>(), done = 0, previous_row = 0.0
+  share = widths.sum(width => F64(width)) / F64(row_count)
+  var breaks = List<Size>(), done = 0.0, previous_row = 0.0
   for at, width in widths {
     invariant is_cut(breaks, max(1, at))
 
-    row = ((F64(done) + F64(width) / 2.0) / share).floor()
+    row = ((done + F64(width) / 2.0) / share).floor()
     if at > 0 and row > previous_row { breaks.push(at) }
     previous_row = row
-    done += width
+    done += F64(width)
   }
 
   breaks
 }
 
 // Breaks at the largest steps between rising levels, which is where a person already sees rows.
-pub fn natural_breaks(levels: [Int], row_count: Int) -> List<Size> {
+pub fn natural_breaks(levels: [DoubledCoordinate], row_count: Int) -> List<Size> {
   require 1 <= row_count <= levels.size
   claim is_cut(result, levels.size)
 
-  var breaks = List.filled_by(levels.size - 1, at => Size(at + 1))
-  breaks.sort_by_int(at => levels[at - 1] - levels[at])
-  breaks[..row_count - 1].sorted()
+  var steps = List.filled_by(levels.size - 1, at => (levels[at] - levels[at + 1], Size(at + 1)))
+  steps.sort_by_int(step => step.0)
+  steps[..row_count - 1].map(step => step.1).sorted()
 }
 
 // Breaks wherever a window is wholly below the one before it, which keeps a tiled desktop's rows.

@@ -6,6 +6,7 @@ import ./rules { is_gentle_removal, is_in_reading_order, is_inside }
 // Removes one preview. The rest of its row slides in from both sides, to meet in the middle of the
 // hole. If it had the row to itself, the rows above and below do that.
 pub fn close_up(previews: [Preview], at: Size, gap: Length) -> List<Preview> {
+  require at < previews.size
   proved require is_in_reading_order(previews, gap)
   claim is_gentle_removal(previews, at, result, gap)
   claim is_in_reading_order(result, gap)

@@ -21,7 +21,12 @@ pub fn Rect.new(x: Coordinate, y: Coordinate, width: Length, height: Length) -> 
   Rect { x, y, width, height }
 }
 
-pub fn Rect.extent(self) -> Extent { Extent(@width, @height) }
+pub fn Rect.extent(self) -> Extent {
+  claim result.width == @width and result.height == @height
+
+  Extent(@width, @height)
+}
+
 pub fn Rect.right(self) -> Coordinate { @x + @width }
 pub fn Rect.bottom(self) -> Coordinate { @y + @height }
 

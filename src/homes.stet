@@ -1,5 +1,5 @@
 // A window's home is the point in the area where a person would first look for it.
-import ./geometry { Length, Rect }
+import ./geometry { Coordinate, Length, Rect }
 import ./input { Window }
 
 // Maps the desktop, which is the box around all of the windows, into the area. Along each axis the
@@ -7,7 +7,14 @@ import ./input { Window }
 // area's size and place has its own center as its home.
 pub type Homes { across: Axis, down: Axis }
 
-type Axis { desktop_start: Int, desktop_length: Int, start: Int, length: Int }
+// The distance between any two coordinates.
+type Span = Int where 0 <= it < 1 << 32
+
+// A coordinate that has been moved by a span, in either direction.
+pub type Home = Int where -(1 << 33) <= it <= 1 << 33
+
+type Axis { desktop_start: Coordinate, desktop_length: Span, start: Coordinate, length: Length }
+  where length <= desktop_length
 
 pub fn Homes.new(windows: [Window], area: Rect) -> Homes {
   require not windows.is_empty()
@@ -27,16 +34,24 @@ pub fn Homes.new(windows: [Window], area: Rect) -> Homes {
   }
 }
 
-pub fn Homes.x(self, window: Window) -> Int { @across.map(window.frame.x + window.frame.width / 2) }
-pub fn Homes.y(self, window: Window) -> Int { @down.map(window.frame.y + window.frame.height / 2) }
+pub fn Homes.x(self, window: Window) -> Home {
+  @across.map(window.frame.x + window.frame.width / 2)
+}
 
-fn Axis.new(desktop_start: Int, desktop_length: Int, area_start: Int, area_length: Length) -> Axis {
+pub fn Homes.y(self, window: Window) -> Home { @down.map(window.frame.y + window.frame.height / 2) }
+
+fn Axis.new(
+  desktop_start: Coordinate,
+  desktop_length: Span,
+  area_start: Coordinate,
+  area_length: Length,
+) -> Axis {
   length = min(desktop_length, area_length)
   start = desktop_start.clamp(area_start, area_start + area_length - length)
   Axis { desktop_start, desktop_length, start, length }
 }
 
-fn Axis.map(self, position: Int) -> Int {
+fn Axis.map(self, position: Coordinate) -> Home {
   offset = position - @desktop_start
   @start + if @length == @desktop_length { offset } else { offset * @length / @desktop_length }
 }

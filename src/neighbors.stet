@@ -5,6 +5,8 @@ import ./preview { Preview }
 pub type Direction = left | right | up | down
 
 pub fn step(previews: [Preview], at: Size, direction: Direction) -> Size? {
+  require at < previews.size
+
   here = previews[at]
   match direction {
     :left => if previews.get(at - 1)?.row == here.row { at - 1 } else { none }

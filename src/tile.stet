@@ -79,6 +79,8 @@ fn Sizer.caption(self, wanted: Extent, picture: Extent) -> Extent {
 }
 
 fn shrink(real: Extent, long_side: Length) -> Extent {
+  require long_side <= real.long_side()
+
   if real.width >= real.height {
     Extent(long_side, short_side(real.height, real.width, long_side))
   } else {
