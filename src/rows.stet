@@ -5,14 +5,14 @@ import ./bisection { Bisection }
 import ./cut_rules {
   height_of, is_cut, row_height, row_start, row_width, rows_fit, stack_height, width_of,
 }
-import ./geometry { Extent, Length, Rect, doubled_center_x }
+import ./geometry { Coordinate, Extent, Length, Rect, doubled_center_x }
 import ./homes { Homes }
 import ./input { Window }
 import ./preview { Preview, preview_at }
 import ./rules { is_captioned, is_centered_left_of, is_in_reading_order, is_inside }
 import ./size_rules { Scale, is_to_scale, long_side_of, longest_preview, longest_window }
-import ./spread { Item, spread }
-import ./tile { Sizer, Tile, Zoom }
+import ./spread { Item, Offset, spread }
+import ./tile { Sizer, Tile, TileHeight, Zoom }
 import ./wrap { Block }
 
 // What stays the same for all of the arrangements that are tried.
@@ -43,7 +43,7 @@ pub spec fn Stage.is_filled_by(
   }
 }
 
-type Row { tiles: List<Tile>, height: Size }
+type Row { tiles: List<Tile>, height: TileHeight }
   claim every tile in @tiles { tile.height <= @height }
   claim @height == 0 or any tile in @tiles { tile.height == @height }
 
@@ -175,7 +175,7 @@ fn Stage.measure_row(self, lineup: [Window], zoom: Zoom) -> Row {
   claim result.windows() == lineup and result.is_sized(@sizer.scale(zoom))
 
   tiles = lineup.map(window => @sizer.tile(window, zoom))
-  var height: Size = 0
+  var height: TileHeight = 0
   for tile in tiles { height = max(height, tile.height) }
   Row { tiles, height }
 }
@@ -192,13 +192,13 @@ spec fn Stage.fits(self, rows: [Row]) -> Bool {
 fn Stage.has_room_for(self, rows: [Row]) -> Bool {
   claim result == @fits(rows)
 
-  rows.sum(row => row.height + @gap) - @gap <= @area.height
-    and rows.all(row => row.tiles.sum(tile => tile.width + @gap) - @gap <= @area.width)
+  rows.sum(row => i128(row.height + @gap)) - @gap <= @area.height
+    and rows.all(row => row.tiles.sum(tile => i128(tile.width + @gap)) - @gap <= @area.width)
 }
 
 fn Stage.place(self, rows: [Row], scale: ProofOnly<Scale>) -> List<Preview> {
   proved require @fits(rows) and every row in rows { is_left_to_right(row.windows()) }
-  proved require every row in rows { row.is_sized(scale) }
+  proved require every row in rows { row.is_sized(scale) and not row.tiles.is_empty() }
   claim scale.covers(result) and every preview in result { is_captioned(preview, scale.options) }
   claim result.map(preview => preview.window) == rows.flat_map(row => row.windows())
   claim is_in_reading_order(result, @gap)
@@ -224,8 +224,12 @@ fn Stage.place(self, rows: [Row], scale: ProofOnly<Scale>) -> List<Preview> {
 
 // The top that would put the row's pictures level with their homes, on average.
 fn Stage.wanted_top(self, row: Row) -> Int {
-  total = row.tiles.sum(tile => @homes.y(tile.window) - tile.picture.height / 2 - row.inset(tile))
-  total.floor_div(row.tiles.size)
+  proved require not row.tiles.is_empty()
+  claim -(1 << 35) <= result <= 1 << 35
+
+  total =
+    row.tiles.sum(tile => i128(@homes.y(tile.window) - tile.picture.height / 2 - row.inset(tile)))
+  Int(total.floor_div(row.tiles.size))
 }
 
 // How far a tile is below the top of its row, in which it's centered.
@@ -235,10 +239,11 @@ fn Stage.place_row(
   self,
   row: Row,
   number: Size,
-  top: Int,
+  top: Coordinate,
   scale: ProofOnly<Scale>,
 ) -> List<Preview> {
   proved require @fits_across(row) and is_left_to_right(row.windows()) and row.is_sized(scale)
+  proved require top + row.height <= @area.bottom()
   claim scale.covers(result) and every preview in result { is_captioned(preview, scale.options) }
   claim result.map(preview => preview.window) == row.windows()
   claim is_in_reading_order(result, @gap)

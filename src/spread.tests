@@ -1,4 +1,4 @@
-fn tens(wanted_starts: [Int]) -> List<Item> {
+fn tens(wanted_starts: [Offset]) -> List<Item> {
   wanted_starts.map(wanted_start => Item { length: 10, wanted_start })
 }
 

@@ -7,13 +7,16 @@ import ./size_rules { Scale, longest_window }
 
 pub type Zoom = Length where it >= 1
 
+// A picture, a gap and a caption can each be as tall as a Length.
+pub type TileHeight = Int where 0 <= it < 3 << 31
+
 // A preview with its caption below it, which has a size but no position yet.
 pub type Tile {
   pub readonly window: Window,
   pub readonly picture: Extent,
   pub readonly caption: Extent,
   pub readonly width: Length,
-  pub readonly height: Size,
+  pub readonly height: TileHeight,
 }
   claim is_miniature(@picture.width, @picture.height, @window.frame)
   claim @width >= @picture.width and @width >= @caption.width
