@@ -3,6 +3,9 @@
 
 pub module
 
+// An overview is drawn by a desktop's shell, which mustn't crash.
+must not panic
+
 import ./src/closing { close_up }
 import ./src/geometry
 import ./src/input

@@ -1,4 +1,4 @@
-import ./geometry { Rect }
+import ./geometry { Coordinate, Rect }
 import ./input { Window }
 import ./rules { doubled_distance, is_above, is_inside, is_miniature }
 import ./tile { Tile }
@@ -22,7 +22,8 @@ pub type Preview {
   claim is_inside(@frame, @bounds) and is_inside(@caption, @bounds)
 
 // Puts a tile's top left corner at x and y.
-pub fn preview_at(tile: Tile, row: Size, x: Int, y: Int) -> Preview {
+pub fn preview_at(tile: Tile, row: Size, x: Coordinate, y: Coordinate) -> Preview {
+  proved require x + tile.width < 1 << 31 and y + tile.height < 1 << 31 and tile.height < 1 << 31
   claim result.window == tile.window and result.row == row
   claim result.bounds.x == x and result.bounds.width == tile.width
   claim result.bounds.y == y and result.bounds.height == tile.height
@@ -39,6 +40,8 @@ pub fn preview_at(tile: Tile, row: Size, x: Int, y: Int) -> Preview {
 }
 
 internal fn Preview.moved(self, across: Int, down: Int, row: Size) -> Preview {
+  proved require can_shift(@bounds, across, down)
+
   Preview {
     window: @window,
     row,
@@ -49,5 +52,15 @@ internal fn Preview.moved(self, across: Int, down: Int, row: Size) -> Preview {
 }
 
 fn shifted(rect: Rect, across: Int, down: Int) -> Rect {
+  proved require can_shift(rect, across, down)
+
   Rect(rect.x + across, rect.y + down, rect.width, rect.height)
+}
+
+// Whether the rectangle's edges would still fit in 32 bits.
+spec fn can_shift(rect: Rect, across: Int, down: Int) -> Bool {
+  -(1 << 31) <= rect.x + across
+    and rect.x + rect.width + across < 1 << 31
+    and -(1 << 31) <= rect.y + down
+    and rect.y + rect.height + down < 1 << 31
 }

@@ -243,7 +243,7 @@ fn Stage.place_row(
   scale: ProofOnly<Scale>,
 ) -> List<Preview> {
   proved require @fits_across(row) and is_left_to_right(row.windows()) and row.is_sized(scale)
-  proved require top + row.height <= @area.bottom()
+  proved require @area.y <= top and top + row.height <= @area.y + @area.height
   claim scale.covers(result) and every preview in result { is_captioned(preview, scale.options) }
   claim result.map(preview => preview.window) == row.windows()
   claim is_in_reading_order(result, @gap)
