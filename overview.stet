@@ -3,8 +3,9 @@
 
 pub module
 
-// An overview is drawn by a desktop's shell, which mustn't crash.
+// An overview is drawn by a desktop's shell, which mustn't crash or hang.
 must not panic
+must terminate
 
 import ./src/closing { close_up }
 import ./src/geometry

@@ -14,6 +14,7 @@ pub fn Bisection.next(self) -> Zoom? {
 
 pub fn Bisection.record(edit self, zoom: Zoom, fits: Bool) {
   require @low < zoom <= @high
+  claim @high - @low < old @high - old @low
 
   if fits { @low = zoom } else { @high = zoom - 1 }
 }

@@ -30,7 +30,14 @@ pub fn Anchors.new(windows: [Window]) -> Anchors {
   claim result.are_for(windows)
 
   var of_groups = Map<Int, Anchor>()
-  for key, members in windows.group_by(window => window.group) {
+  groups = windows.group_by(window => window.group)
+  for key, members in groups {
+    invariant every group: Int {
+      if groups.get(group) is some(done) and not _rest.has(group) {
+        of_groups.get(group) is some(anchor) and anchor.is_of(done)
+      }
+    }
+
     if key is some(group) { of_groups[group] = mean_anchor(members) }
   }
 
@@ -56,7 +63,7 @@ fn mean_anchor(members: [Window]) -> Anchor {
   Anchor {
     y: mean(members.map(window => doubled_center_y(window.frame))),
     x: mean(members.map(window => doubled_center_x(window.frame))),
-    least_id: members.min_by(window => window.id)?.id else panic("a group has a member"),
+    least_id: members.map(window => window.id).min() else never,
   }
 }
 

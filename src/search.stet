@@ -44,6 +44,7 @@ pub fn best_previews(windows: [Window], area: Rect, options: Options) -> List<Pr
   best = try tightest_rows(stage, ordered)
   proof smaller_zoom_can_fit(stage, ordered, 1, best.zoom)
   proposed = proposals(stage, ordered, anchors, best)
+  prove proposed.any(breaks => stage.cut_fits(ordered, breaks, best.zoom))
   favorite = try highest_scoring(stage, ordered, proposed)
 
   // The score will trade any amount of size for short moves and whole groups, so there's a floor.
@@ -51,7 +52,9 @@ pub fn best_previews(windows: [Window], area: Rect, options: Options) -> List<Pr
   floor = (4 * best.zoom).ceil_div(5)
   proof smaller_zoom_fits(stage, ordered, best.breaks, floor, best.zoom)
   if favorite.any(preview => preview.frame.extent().long_side() >= floor) { return favorite }
-  highest_scoring(stage, ordered, finalists(stage, ordered, proposed, floor))
+  reaching = finalists(stage, ordered, proposed, floor)
+  prove not reaching.is_empty() and stage.cut_fits(ordered, reaching[0], floor)
+  highest_scoring(stage, ordered, reaching)
 }
 
 fn highest_scoring(stage: Stage, windows: [Window], proposed: [List<Size>]) -> List<Preview>? {

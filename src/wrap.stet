@@ -44,7 +44,7 @@ pub fn tightest_breaks(blocks: [Block], room: Extent, gap: Length) -> List<Size>
 }
 
 // Follows the last rows' starts, from the end back to the first row.
-fn trace_back(prefixes: [Prefix]) -> List<Size> {
+inline fn trace_back(prefixes: [Prefix]) -> List<Size> {
   proved require prefixes.size > 1
     and every i in 1..prefixes.size { prefixes[i].last_row_start < i }
   claim is_traced(result, prefixes)
@@ -72,6 +72,7 @@ fn trace_back(prefixes: [Prefix]) -> List<Size> {
 fn best_prefixes(blocks: [Block], room: Extent, gap: Length) -> List<Prefix> {
   proved require every block in blocks { block.width <= room.width }
   claim result.size == blocks.size + 1 and are_best(result, blocks, room, gap)
+  claim every i in 1..result.size { result[i].last_row_start < i }
 
   reach = reaches(blocks)
   var prefixes: List<Prefix> = [Prefix { height: 0, last_row_start: 0 }]
@@ -80,6 +81,7 @@ fn best_prefixes(blocks: [Block], room: Extent, gap: Length) -> List<Prefix> {
     invariant prefixes.size == last + 1 and are_best(prefixes, blocks, room, gap)
     invariant 0 <= earliest <= last and width == width_of(blocks, earliest, last, gap) - gap
     invariant width <= room.width
+    invariant every i in 1..prefixes.size { prefixes[i].last_row_start < i }
     invariant earliest == 0 or width_of(blocks, earliest - 1, last, gap) - gap > room.width
 
     width += gap + block.width
@@ -101,7 +103,7 @@ fn best_prefixes(blocks: [Block], room: Extent, gap: Length) -> List<Prefix> {
 }
 
 // The best way to wrap one more block, if the last row can't start before `earliest`.
-fn next_prefix(
+inline fn next_prefix(
   prefixes: [Prefix],
   blocks: [Block],
   reach: [Size],
@@ -151,10 +153,12 @@ fn next_prefix(
 // For each block, how far back a row can start without taking in a taller one.
 fn reaches(blocks: [Block]) -> List<Size> {
   claim are_reaches(result, blocks)
+  claim every i, start in result { start <= i }
 
   var reach = List<Size>()
   for at, block in blocks {
-    invariant reach.size == at and every i, each in reach { is_reach(each, blocks, i) }
+    invariant reach.size == at and every i, each in reach { each <= i }
+    invariant every i, each in reach { is_reach(each, blocks, i) }
 
     var start = at
     while start > 0 and blocks[start - 1].height <= block.height {

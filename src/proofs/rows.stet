@@ -15,10 +15,18 @@ proof fn zoom_is_longest(previews: [Preview], windows: [Window], sizer: Sizer, z
     long_side_of(preview.frame) == sizer.scale(zoom).long_side(preview.window.frame)
   }
 
-  prove every preview in previews { long_side_of(preview.frame) <= zoom }
+  prove every preview in previews { long_side_of(preview.frame) <= zoom } by {
+    no_side_exceeds_length(sizer.scale(zoom), preview.window.frame)
+  }
+
   prove every preview in previews {
     if long_side_of(preview.window.frame) == sizer.life_size { long_side_of(preview.frame) == zoom }
   }
+}
+
+proof fn no_side_exceeds_length(scale: Scale, real: Rect) {
+  require long_side_of(real) <= scale.life and scale.length >= 1
+  claim scale.long_side(real) <= scale.length
 }
 
 // Whether each lineup has the windows of that row of the cut, in any order.
