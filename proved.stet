@@ -1,0 +1,35 @@
+// Rules about several calls of the package.
+import ./overview { Direction, Layout }
+import ./src/rules { lies_toward }
+
+// The arrow keys reach every preview from any other. That is, if some ids include one preview's,
+// and no key leads out of them, then they include every preview's.
+pub proof fn keys_reach_every_preview(layout: Layout, reached: [Int], from: Size, to: Size) {
+  spec previews = layout.previews
+
+  require from < previews.size and to < previews.size and reached.has(previews[from].window.id)
+  require every id in reached {
+    every direction: Direction {
+      if layout.neighbor(id, direction) is some(next) { reached.has(next) }
+    }
+  }
+
+  decreases ((previews[to].row - previews[from].row).abs(), (to - from).abs())
+
+  claim reached.has(previews[to].window.id)
+
+  // One key leads nearer: first to the right row, and then along it.
+  if from != to {
+    direction: Direction = if previews[from].row == previews[to].row {
+      if to < from { :left } else { :right }
+    } else {
+      if to < from { :up } else { :down }
+    }
+
+    prove lies_toward(previews, from, to, direction)
+    if layout.neighbor(previews[from].window.id, direction) is some(next)
+        and previews.find_where(preview => preview.window.id == next) is some(nearer) {
+      keys_reach_every_preview(layout, reached, nearer, to)
+    }
+  }
+}
