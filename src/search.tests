@@ -37,3 +37,22 @@ test "the finalists keep groups whole, if any cut that reaches the floor does" (
   expect not found.is_empty()
   expect found.all(breaks => keeps_groups_whole(stage, windows, breaks, floor) == can_be_whole)
 }
+
+test "even rows, natural rows and rows of whole groups are all proposed" {
+  // The tightest rows start at 3 and 6, the largest step down is at 1, and 4 to 6 are a group.
+  windows = List.filled_by(9, id => Window {
+    id,
+    frame: Rect(0, if id == 0 { 0 } else { 100 + id }, 800, 800),
+    group: if 4 <= id <= 6 { 1 } else { none },
+  })
+
+  area = Rect(0, 0, 1000, 1000)
+  stage = Stage { area, gap: 24, sizer: Sizer(windows, Options {}), homes: Homes(windows, area) }
+  best = tightest_rows(stage, windows) else panic("they fit")
+  proposed = proposals(stage, windows, Anchors(windows), best)
+  expect proposed[0] == [3, 6]
+  expect proposed.has([1]) and proposed.has([3, 7])
+
+  // Even rows are tried up to three more than the tightest.
+  expect proposed.has(even_breaks([1; 9], each(1..=6)))
+}

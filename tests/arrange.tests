@@ -1,6 +1,6 @@
 import overview { Extent, Options, Rect, Window, arrange }
 import random
-import ./helpers { Count, center_y, desktop, expect_rules, numbered, screen }
+import ./helpers { Count, center_y, desktop, expect_rules, grouped_desktop, numbered, screen }
 
 test "no windows make an empty overview" {
   expect arrange([], Rect(0, 0, 0, 0)).previews.is_empty()
@@ -12,6 +12,29 @@ test "a lone window that fits stays as it is, with its caption centered below" {
   preview = arrange([window], screen).previews[0]
   expect preview.frame == window.frame
   expect preview.caption == Rect(370, 537, 101, 20)
+}
+
+test "a lone window that fits doesn't move, wherever the area is" (x: i16, y: i16, seed: u32) {
+  var rng = random.new(seed)
+  frame = Rect(x + rng.below(500), y + rng.below(500), rng.below(501), rng.below(475))
+  window = Window { id: 7, frame, caption: Extent(rng.below(frame.width + 1), 20) }
+  expect arrange([window], Rect(x, y, 1000, 1000)).previews[0].frame == frame
+}
+
+test "moving the windows and the area together moves the overview with them" (
+  seed: u32,
+  count: Count,
+  across: i16,
+  down: i16,
+) {
+  windows = grouped_desktop(seed, count)
+  moved = windows.map(window => Window { ..window, frame: shifted(window.frame, across, down) })
+  expect arrange(moved, shifted(screen, across, down)).previews.map(preview => preview.frame)
+    == arrange(windows, screen).previews.map(preview => shifted(preview.frame, across, down))
+}
+
+fn shifted(rect: Rect, across: Int, down: Int) -> Rect {
+  Rect(rect.x + across, rect.y + down, rect.width, rect.height)
 }
 
 test "a caption that's wider than its window doesn't nudge it" {

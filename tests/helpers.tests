@@ -61,6 +61,11 @@ pub fn expect_rules(layout: Layout, windows: [Window], area: Rect, options: Opti
     limit = max(options.trim_captions_to else window.caption.width, frame.width)
     expect preview.caption.extent()
       == Extent(min(window.caption.width, limit), window.caption.height)
+    caption = preview.caption
+    left = min(frame.x, caption.x)
+    right = max(frame.right(), caption.right())
+    expect preview.bounds == Rect(left, frame.y, right - left, caption.bottom() - frame.y)
+    expect caption.y - frame.bottom() == if caption.height == 0 { 0 } else { options.caption_gap }
     drawn.extend([frame, preview.caption])
   }
 
