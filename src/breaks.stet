@@ -38,8 +38,6 @@ pub fn existing_breaks(windows: [Window]) -> List<Size> {
 
   var breaks = List<Size>()
   for at in 1..windows.size {
-    invariant is_cut(breaks, at)
-
     if windows[at].frame.y >= windows[at - 1].frame.bottom() { breaks.push(at) }
   }
 
@@ -53,8 +51,6 @@ pub fn outside_groups(breaks: [Size], windows: [Window]) -> List<Size> {
 
   var moved = List<Size>()
   for at in breaks {
-    invariant is_cut(moved, windows.size)
-
     var start = Int(at), end = at + 1
     while start > 0 and share_a_group(windows[start - 1], windows[at]) { start -= 1 }
     while end < windows.size and share_a_group(windows[end], windows[at]) { end += 1 }

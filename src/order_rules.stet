@@ -44,7 +44,5 @@ pub proof fn only_one_order(a: [Window], b: [Window], windows: [Window]) {
     and is_top_to_bottom(b, windows)
   claim a == b
 
-  prove has_distinct_ids(b)
-
   permutation_sorted(a, b, (x, y) => place_in_order(x, windows) < place_in_order(y, windows))
 }

@@ -73,18 +73,10 @@ pub fn Stage.lay_out(self, windows: [Window], breaks: [Size]) -> List<Preview>? 
   lineups = split_and_sort(windows, breaks)
   zoom = @largest_zoom(lineups)
   proof lineups_fit_as_cut(self, lineups, windows, breaks, zoom)
-  proof lineups_fit_as_cut(self, lineups, windows, breaks, zoom + 1)
   prove every larger in 1..@sizer.life_size + 1 {
     if @cut_fits(windows, breaks, larger) { larger <= zoom and @cut_fits(windows, breaks, zoom) }
   } by {
     smaller_zoom_fits(self, windows, breaks, min(zoom + 1, larger), larger)
-    smaller_zoom_fits(self, windows, breaks, 1, larger)
-  }
-
-  prove every smaller in 1..zoom + 1 {
-    if @cut_fits(windows, breaks, zoom) { @cut_fits(windows, breaks, smaller) }
-  } by {
-    smaller_zoom_fits(self, windows, breaks, smaller, zoom)
   }
 
   rows = @measure(lineups, zoom)
@@ -121,6 +113,8 @@ fn Stage.largest_zoom(self, lineups: [List<Window>]) -> Zoom {
   var search = Bisection(@sizer.life_size)
   while search.next() is some(zoom) {
     decreases search.high - search.low
+
+    // The lowest zoom that's left fits, and the one past the highest doesn't.
     invariant search.high <= @sizer.life_size and (search.low == 1 or @holds(lineups, search.low))
     invariant search.high == @sizer.life_size or not @holds(lineups, search.high + 1)
 
@@ -139,7 +133,6 @@ fn split_and_sort(windows: [Window], breaks: [Size]) -> List<List<Window>> {
   var lineups = List<List<Window>>(), start = 0
   for row, end in breaks {
     invariant lineups.size == row and start == row_start(breaks, row, windows.size)
-    invariant are_rows_of(lineups, windows, breaks)
     invariant is_permutation(lineups.flat_map(lineup => lineup), windows[..start])
 
     lineups.push(left_to_right(windows[start..end]))
@@ -208,7 +201,6 @@ fn Stage.place(self, rows: [Row], scale: ProofOnly<Scale>) -> List<Preview> {
   tops = spread(items, @area.height, @gap)
   var previews = List<Preview>()
   for at, row in rows {
-    invariant scale.covers(previews)
     invariant every preview in previews {
       is_inside(preview.bounds, @area)
         and is_captioned(preview, scale.options)

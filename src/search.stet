@@ -44,7 +44,6 @@ pub fn best_previews(windows: [Window], area: Rect, options: Options) -> List<Pr
   best = try tightest_rows(stage, ordered)
   proof smaller_zoom_can_fit(stage, ordered, 1, best.zoom)
   proposed = proposals(stage, ordered, anchors, best)
-  prove proposed.any(breaks => stage.cut_fits(ordered, breaks, best.zoom))
   favorite = try highest_scoring(stage, ordered, proposed)
 
   // The score will trade any amount of size for short moves and whole groups, so there's a floor.
@@ -71,18 +70,7 @@ fn highest_scoring(stage: Stage, windows: [Window], proposed: [List<Size>]) -> L
   claim if result is some(previews) { is_as_large_as_one_of(previews, stage, windows, proposed) }
 
   var best: List<Preview>? = none, best_score = 0.0
-  for at, breaks in proposed {
-    invariant if best is some(previews) {
-      is_overview_of(previews, windows, stage.area, stage.sizer.options)
-        and is_as_large_as_one_of(previews, stage, windows, proposed)
-    }
-
-    invariant every zoom in 1..stage.sizer.life_size + 1 {
-      every i in 0..at {
-        best is not none or not stage.cut_fits(windows, proposed[i], zoom)
-      }
-    }
-
+  for breaks in proposed {
     previews = stage.lay_out(windows, breaks) else continue
     points = score(previews, stage)
     if best is none or points > best_score { (best, best_score) = (previews, points) }
@@ -119,11 +107,7 @@ fn proposals(
     found.push_unique(natural_breaks(levels, row_count))
   }
 
-  for breaks in copy found {
-    invariant are_cuts(found, windows) and found.has(tightest)
-
-    found.push_unique(outside_groups(breaks, windows))
-  }
+  for breaks in copy found { found.push_unique(outside_groups(breaks, windows)) }
 
   found
 }
@@ -145,7 +129,6 @@ fn finalists(
   if tightest_whole_groups(stage, windows, floor) is some(whole) { found.push_unique(whole) }
   var kept = List<List<Size>>(), fewest = 0
   for at, breaks in found {
-    invariant every each in kept { stage.cut_fits(windows, each, floor) }
     invariant every i in 0..at {
       not kept.is_empty() or not stage.cut_fits(windows, found[i], floor)
     }

@@ -74,8 +74,6 @@ fn rising_pools(values: [Shift]) -> List<Pool> {
 
   var pools = List<Pool>()
   for at, value in values {
-    invariant every i in 1..pools.size { pools[i - 1].mean <= pools[i].mean }
-
     var pool = Pool { total: value, count: 1, mean: value }
     while pools.last() is some(before) and before.mean > pool.mean {
       decreases pools.size

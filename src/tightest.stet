@@ -34,7 +34,6 @@ pub fn tightest_rows(stage: Stage, windows: [Window]) -> Wrapping? {
     if stage.can_fit(windows, zoom) { zoom <= search.low and stage.can_fit(windows, search.low) }
   } by {
     smaller_zoom_can_fit(stage, windows, min(search.low + 1, zoom), zoom)
-    smaller_zoom_can_fit(stage, windows, 1, zoom)
   }
 
   Wrapping { breaks: try wrap_windows(stage, windows, search.low), zoom: search.low }
@@ -50,7 +49,6 @@ fn wrap_windows(stage: Stage, windows: [Window], zoom: Zoom) -> List<Size>? {
     Block { width: tile.width, height: tile.height }
   })
 
-  prove blocks == stage.sizer.scale(zoom).blocks(windows)
   tightest_breaks(blocks, stage.area.extent(), stage.gap)
 }
 
@@ -82,11 +80,7 @@ fn run_edges(stage: Stage, windows: [Window], floor: Zoom) -> List<Size> {
 
     if end < windows.size and share_a_group(windows[start], windows[end]) { continue }
     if block_of(stage, windows[start..end], floor).width > stage.area.width {
-      for at in start + 1..end {
-        invariant are_edges(edges, at - 1)
-
-        edges.push(at)
-      }
+      for at in start + 1..end { edges.push(at) }
     }
 
     edges.push(end)

@@ -130,19 +130,19 @@ inline fn next_prefix(
   // only the earliest start is worth trying.
   while tallest >= earliest {
     decreases tallest + 1
-    invariant earliest - 1 <= tallest <= last and earliest <= best.last_row_start <= last
     invariant tallest < earliest
       or every i in tallest..last + 1 { blocks[i].height <= blocks[tallest].height }
-    invariant best.height == too_tall(room, gap)
-      or (best.height < too_tall(room, gap)
-        and best.height == with_last_row(prefixes, blocks, best.last_row_start, last + 1, gap))
+
+    // No start that has been passed would give shorter rows.
     invariant every start in tallest + 1..last + 1 {
       best.height <= with_last_row(prefixes, blocks, start, last + 1, gap)
     }
 
     start = max(reach[tallest], earliest)
-    height = prefixes[start].height + blocks[tallest].height + gap
+
+    // Every start from there to this block gives a last row of the same height.
     prove every i in start..tallest + 1 { height_of(blocks, i, last + 1) == blocks[tallest].height }
+    height = prefixes[start].height + blocks[tallest].height + gap
     if height < best.height { best = Prefix { height, last_row_start: start } }
     tallest = start - 1
   }
@@ -163,7 +163,6 @@ fn reaches(blocks: [Block]) -> List<Size> {
     var start = at
     while start > 0 and blocks[start - 1].height <= block.height {
       decreases start
-      invariant 0 <= start <= at and every i in start..at { blocks[i].height <= block.height }
 
       start = reach[start - 1]
     }

@@ -1,3 +1,4 @@
+// Why the rows that rows.stet measures fit just when the claims' terms say that the cut does.
 part of rows
 
 // The longest window's preview is as long as the zoom, and no other is longer.
@@ -8,19 +9,11 @@ proof fn zoom_is_longest(previews: [Preview], windows: [Window], sizer: Sizer, z
   claim is_to_scale(previews, windows, sizer.options)
 
   prove every preview in previews {
-    long_side_of(preview.window.frame) <= longest_window(windows)
-  }
-
-  prove every preview in previews {
     long_side_of(preview.frame) == sizer.scale(zoom).long_side(preview.window.frame)
   }
 
   prove every preview in previews { long_side_of(preview.frame) <= zoom } by {
     no_side_exceeds_length(sizer.scale(zoom), preview.window.frame)
-  }
-
-  prove every preview in previews {
-    if long_side_of(preview.window.frame) == sizer.life_size { long_side_of(preview.frame) == zoom }
   }
 }
 
@@ -56,12 +49,6 @@ spec fn Stage.holds(self, lineups: [List<Window>], zoom: Int) -> Bool {
     and every lineup in lineups { lineup_width(lineup, scale, @gap) <= @area.width + @gap }
 }
 
-proof fn row_is_as_large(row: Row, scale: Scale, gap: Int) {
-  require row.is_sized(scale)
-  claim row.tiles.sum(tile => tile.width + gap) == lineup_width(row.windows(), scale, gap)
-  claim row.height == lineup_height(row.windows(), scale)
-}
-
 proof fn rows_fit_as_lineups(stage: Stage, rows: [Row], lineups: [List<Window>], zoom: Int) {
   spec scale = stage.sizer.scale(zoom)
 
@@ -74,12 +61,7 @@ proof fn rows_fit_as_lineups(stage: Stage, rows: [Row], lineups: [List<Window>],
     row.height == lineup_height(lineups[i], scale)
       and row.tiles.sum(tile => tile.width + stage.gap)
         == lineup_width(lineups[i], scale, stage.gap)
-  } by {
-    row_is_as_large(row, scale, stage.gap)
   }
-
-  prove rows.sum(row => row.height + stage.gap)
-    == lineups.sum(lineup => lineup_height(lineup, scale) + stage.gap)
 }
 
 // The order within a row makes no difference to its size.
@@ -96,8 +78,6 @@ proof fn lineup_is_as_large(
   claim lineup_height(lineup, scale) == height_of(scale.blocks(windows), start, end)
 
   prove scale.blocks(windows)[start..end] == scale.blocks(windows[start..end])
-  prove lineup_width(lineup, scale, gap) == lineup_width(windows[start..end], scale, gap)
-  prove lineup_height(lineup, scale) == lineup_height(windows[start..end], scale)
 }
 
 proof fn lineups_fit_as_cut(
@@ -125,11 +105,6 @@ proof fn lineups_fit_as_cut(
       scale,
       stage.gap,
     )
-  }
-
-  prove every rows in 0..lineups.size + 1 {
-    lineups[..rows].sum(lineup => lineup_height(lineup, scale) + stage.gap)
-      == stack_height(blocks, breaks, rows, stage.gap)
   }
 }
 
@@ -181,10 +156,6 @@ proof fn smaller_blocks_fit(
   prove every row in 0..breaks.size + 1 {
     row_width(small, breaks, row, gap) <= row_width(large, breaks, row, gap)
       and row_height(small, breaks, row) <= row_height(large, breaks, row)
-  }
-
-  prove every rows in 0..breaks.size + 2 {
-    stack_height(small, breaks, rows, gap) <= stack_height(large, breaks, rows, gap)
   }
 }
 

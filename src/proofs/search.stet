@@ -1,3 +1,4 @@
+// Ties the search to the terms that the package's claims are written in.
 part of search
 
 // Whether the previews are as large as one of these cuts allows.
@@ -48,7 +49,6 @@ proof fn one_row_fits(stage: Stage, ordered: [Window], windows: [Window]) {
       and scale.block(window).height <= 1 + scale.options.caption_gap + window.caption.height
   } by {
     prove long_side_of(window.frame) <= scale.life
-    prove scale.long_side(window.frame) <= 1
   }
 
   blocks = scale.blocks(ordered)

@@ -61,6 +61,8 @@ proof fn part_is_narrower(blocks: [Block], start: Int, from: Int, to: Int, end: 
   claim width_of(blocks, from, to, gap) <= width_of(blocks, start, end, gap)
 }
 
+// The best last row that starts at `earliest` or later is the best of all, as the others are too
+// wide.
 proof fn still_best(
   prefixes: [Prefix],
   next: Prefix,
@@ -84,17 +86,7 @@ proof fn still_best(
 
   claim are_best(prefixes + [next], blocks, room, gap)
 
-  start = next.last_row_start
-  part_is_narrower(blocks, earliest, start, end, end, gap)
-  part_is_narrower(blocks, start, start, end - 1, end, gap)
-  prove every from in 0..earliest { width_of(blocks, from, end, gap) - gap > room.width } by {
-    part_is_narrower(blocks, from, earliest - 1, end, end, gap)
-  }
-
-  prove if end > 1 {
-    is_achieved(prefixes, blocks, end - 1, room, gap)
-      and is_unbeaten(prefixes, blocks, end - 1, room, gap)
-  }
+  prove every from in 0..earliest { width_of(blocks, from, end, gap) - gap > room.width }
 
   prove prefixes[end - 1].height <= next.height
   prove is_rising(prefixes + [next])
@@ -126,6 +118,7 @@ proof fn wide_block_never_fits(
   }
 }
 
+// The first few rows of any cut that fits are at least as tall as the best prefix that ends there.
 proof fn no_cut_is_shorter(
   blocks: [Block],
   prefixes: [Prefix],
@@ -143,8 +136,6 @@ proof fn no_cut_is_shorter(
 
   if rows > 0 and rows_fit(blocks, breaks, room, gap) {
     no_cut_is_shorter(blocks, prefixes, breaks, room, gap, rows - 1)
-    prove row_width(blocks, breaks, rows - 1, gap) - gap <= room.width
-    prove is_unbeaten(prefixes, blocks, row_start(breaks, rows, blocks.size), room, gap)
   }
 }
 
@@ -158,10 +149,6 @@ proof fn traced_rows_fit(
   require prefixes.size == blocks.size + 1 and are_best(prefixes, blocks, room, gap)
   require is_traced(breaks, prefixes) and prefixes[blocks.size].height < too_tall(room, gap)
   claim rows_fit(blocks, breaks, room, gap)
-
-  prove every row in 0..breaks.size + 1 {
-    is_achieved(prefixes, blocks, row_start(breaks, row + 1, blocks.size), room, gap)
-  }
 
   prove every rows in 0..breaks.size + 2 {
     stack_height(blocks, breaks, rows, gap) == prefixes[row_start(breaks, rows, blocks.size)].height
