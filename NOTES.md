@@ -13,6 +13,8 @@
 7. An arrow key takes me the way that it points, and the arrow keys reach every preview.
 8. A new overview's longest preview is never under four fifths of the best length, which README.md defines.
 9. Windows are only refused if no cut of their top-to-bottom order into rows fits.
+10. A caption has all the room that its text needs, unless I asked for it to be trimmed.
+11. No call crashes or hangs my program.
 
 ## Other rules that a user would notice
 - Among windows without a group, one whose center is higher is never put in a lower row. A group counts as being at the mean of its members' centers. `:no_room` means that no rows in that order fit, even if a shuffled order would.

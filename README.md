@@ -33,7 +33,7 @@ fn main() {
 | `arrange(windows, area, options)` | A layout. It fails with `:duplicate_id(id)`, or with `:no_room` if the captions and gaps don't leave a pixel for each preview. |
 | `layout.previews` | Every preview, row by row from the left. Each has its `window`, its `row`, and the rectangles `frame`, `caption` and `bounds`, which holds both. |
 | `layout.preview(id)` | One window's preview, or none. |
-| `layout.neighbor(id, direction)` | The id to the `:left` or `:right` in the same row, or of the nearest center one row `:up` or `:down`. It's none at an edge. |
+| `layout.neighbor(id, direction)` | The id to the `:left` or `:right` in the same row, or of the nearest center one row `:up` or `:down`, where a tie goes to the left. It's none at an edge. |
 | `layout.without(id)` | The layout after that window is closed. The rest of its row slides over the hole, or the other rows do if it was alone. Nothing grows, so call `arrange` again when the person has finished closing windows. |
 
 | Option | Default | Meaning |
@@ -55,20 +55,27 @@ The demo draws a desktop, its overview and a close: `stet build demo/main.stet -
 For every layout that's returned, by `arrange` or after any number of closes:
 - Every open window has exactly one preview.
 - A preview is never larger than life, and keeps its proportions: its shorter side is rounded to the nearest pixel, or up to 1.
+- A caption is centered below its preview, to within half a pixel. It has the size that was asked for, or the width that `trim_captions_to` gives it.
 - No preview or caption overlaps another, and all are inside the area.
 - Within a row, previews are in the left-to-right order of their windows' centers.
-- A close changes no other preview's size, order or companions in a row, and moves none by more than half of the hole, rounded up. Other rows only move if a row is emptied.
-- A neighbor lies in the direction asked for, and skips no preview in the row and no row. There is one whenever the row goes on that way, or for up and down, whenever there's another row.
+- A close changes no other preview's or caption's size, order or companions in a row, and moves none by more than half of the hole, rounded up. Other rows only move if a row is emptied.
+- A neighbor lies in the direction asked for, and skips no preview in the row and no row. There is one whenever the row goes on that way, or for up and down, whenever there's another row. Up and down choose the nearest center, and the left one of two.
+- The arrow keys reach every preview from any other (proved.stet).
 
-It's also proved that `arrange` ends, and that it reports a duplicate id exactly when there is one.
+For `arrange`:
+- It reports a duplicate id exactly when there is one. Otherwise it fails with `:no_room` exactly when no cut of the top-to-bottom order into rows fits, even with a pixel for each preview. So it never refuses windows that would fit in one row.
+- The longest preview is at least four fifths of the best length.
+- Every other preview's size follows from the longest one's: all shrink by one factor, except that a small one stops at the recognizable size.
+- A caption that has any height is `caption_gap` below its preview.
+
+The claims define the order, the sizes and what fits in src/order_rules.stet, src/size_rules.stet and src/cut_rules.stet. The proofs take those definitions on trust, so the floor and the refusals are also tested against a separate, plain model (tests/model.tests).
+
+Every call ends, and none panics, given enough memory. Building a value is the exception: sizes can't be negative, and a rectangle's edges have to fit in 32 bits. That's checked at run time as you build a `Rect`, an `Extent` or `Options`, which panics if it's false, so check numbers from outside first, as with `Length.of(n)` and `Coordinate.of(n)`.
 
 ## What's only tested
-- That a new overview reaches the floor, and that `arrange` finds room whenever some cut into rows fits. Both are compared with a plain model that tries every cut (tests/model.tests).
-- That `arrange` fills the screen, stays near the windows' places, enlarges tiny windows and keeps groups together.
+- Which of the layouts that reach the floor is chosen: that it fills the screen, stays near the windows' places and keeps groups together.
 - That when the floor rules out the best mix, every group stays in one row if that can reach the floor.
-- That captions get the size that was asked for.
-- That up and down choose the nearest center, and the arrow keys reach every preview.
-- That previews do slide over the hole after a close.
-- That no call panics. Some indexes and sums are checked at run time.
-
-Sizes can't be negative, and a rectangle's edges have to fit in 32 bits. That's checked as you build a `Rect` or an `Extent`, which panics if it's false, so check numbers from outside first, as with `Length.of(n)` and `Coordinate.of(n)`.
+- That the rows that are returned follow the top-to-bottom order, and that the order in which windows are passed doesn't matter.
+- That rows are numbered from 0 with none skipped, and that `bounds` is no larger than it has to be.
+- That previews do slide over the hole after a close, and that each keeps its caption gap.
+- The speed. test/large.stet only catches a great slowdown.
