@@ -1,4 +1,5 @@
 // Ways to break a sequence into rows. Each returns where the rows after the first start.
+import cost
 import ./cut_rules { is_cut }
 import ./geometry { DoubledCoordinate }
 import ./input { Window, share_a_group }
@@ -48,6 +49,9 @@ pub fn existing_breaks(windows: [Window]) -> List<Size> {
 pub fn outside_groups(breaks: [Size], windows: [Window]) -> List<Size> {
   proved require is_cut(breaks, windows.size)
   claim is_cut(result, windows.size)
+
+  // However large the groups are, the work is in proportion to the windows.
+  claim cost.steps() <= 10 * (windows.size + breaks.size)
 
   var moved = List<Size>()
   for at in breaks {
