@@ -53,11 +53,19 @@ pub fn outside_groups(breaks: [Size], windows: [Window]) -> List<Size> {
   // However large the groups are, the work is in proportion to the windows.
   claim cost.steps() <= 10 * (windows.size + breaks.size)
 
-  var moved = List<Size>()
-  for at in breaks {
-    var start = Int(at), end = at + 1
-    while start > 0 and share_a_group(windows[start - 1], windows[at]) { start -= 1 }
-    while end < windows.size and share_a_group(windows[end], windows[at]) { end += 1 }
+  // The windows from `start` to `end` are one group, or one window that has none.
+  var moved = List<Size>(), start = 0, end = 0
+  for done, at in breaks {
+    invariant 0 <= start <= end <= windows.size and cost.steps() <= done + end
+
+    while end <= at or (end < windows.size and share_a_group(windows[start], windows[end])) {
+      decreases windows.size - end
+      invariant 0 <= start <= end <= windows.size and cost.steps() <= done + end + 1
+
+      if not share_a_group(windows[start], windows[end]) { start = end }
+      end += 1
+    }
+
     nearer = if at - start <= end - at { start } else { end }
     if (moved.last() else 0) < nearer < windows.size { moved.push(nearer) }
   }
