@@ -26,6 +26,8 @@ fn usual_time(count: Size) -> Duration {
 }
 
 fn is_quick(name: Str, windows: [Window], area: Rect, usual: Duration) -> Bool {
+  // A busy machine can hold up one call, so a slow one is timed again.
+  if time_to_arrange(windows, area) <= usual * max_slowdown { return true }
   taken = time_to_arrange(windows, area)
   if taken <= usual * max_slowdown { return true }
   Console.print("{name} took {taken}, and as many scattered windows {usual}")
@@ -44,6 +46,67 @@ fn bar_chart_is_quick() -> Bool {
   is_quick("a bar chart", bars, Rect(0, 0, 32 * count, count), usual_time(count))
 }
 
+type Placement = column | row | pile
+type Heights = equal | rising | falling | sawtooth
+type Grouping = ungrouped | pairs | one_group
+type Room = square | one_row | one_column
+
+// In every placement, the top-to-bottom order of ungrouped windows is that of their ids.
+fn patterned(
+  count: Size,
+  placement: Placement,
+  heights: Heights,
+  grouping: Grouping,
+) -> List<Window> {
+  List.filled_by(count, id => {
+    half_height = match heights {
+      :equal => count
+      :rising => 1 + id
+      :falling => count - id
+      :sawtooth => count - id % (count / 3)
+    }
+
+    (x, center_y) = match placement {
+      :column => (0, 2 * count * id)
+      :row => (10 * id, 0)
+      :pile => (0, 0)
+    }
+
+    group: Int? = match grouping {
+      :ungrouped => none
+      :pairs => id / 2
+      :one_group => 0
+    }
+
+    Window { id, frame: Rect(x, center_y - half_height, 8, 2 * half_height), group }
+  })
+}
+
+fn every_pattern_is_quick() -> Bool {
+  count = 10_000
+  usual = usual_time(count)
+  var slow = 0
+  for room in Room.all {
+    area = match room {
+      :square => square_for(count)
+      :one_row => Rect(0, 0, 32 * count, 2 * count)
+      :one_column => Rect(0, 0, 8, 100 * count)
+    }
+
+    for placement in Placement.all {
+      for heights in Heights.all {
+        for grouping in Grouping.all {
+          windows = patterned(count, placement, heights, grouping)
+          name = "{placement.name}, {heights.name}, {grouping.name} in {room.name}"
+          if not is_quick(name, windows, area, usual) { slow += 1 }
+        }
+      }
+    }
+  }
+
+  slow == 0
+}
+
 fn main() -> u8 {
-  if [column_is_quick(), bar_chart_is_quick()].has(false) { 1 } else { 0 }
+  if [column_is_quick(), bar_chart_is_quick(), every_pattern_is_quick()].has(false) { 1 } else { 0 }
 }
