@@ -12,6 +12,10 @@ pub data Block { width: Size, height: Size }
 // The best way to wrap the first few blocks. Its height counts a gap after every row.
 type Prefix { height: Size, last_row_start: Size }
 
+// The best way to wrap the blocks up to one of them, if their last row starts at `from` or later.
+// It's the best of this many candidates, one for each block that could be that row's tallest.
+type Choice { from: Size, candidates: Size, best: Prefix }
+
 // Returns where to start each row after the first, so that the rows are as short as possible in
 // total. Returns none if no rows that keep the blocks in this order fit in the room.
 pub fn tightest_breaks(blocks: [Block], room: Extent, gap: Length) -> List<Size>? {
@@ -76,8 +80,9 @@ fn best_prefixes(blocks: [Block], room: Extent, gap: Length) -> List<Prefix> {
 
   reach = reaches(blocks)
   var prefixes: List<Prefix> = [Prefix { height: 0, last_row_start: 0 }]
-  var earliest = 0, width = -gap
+  var shortcuts = List<Choice>(), earliest = 0, width = -gap
   for last, block in blocks {
+    invariant shortcuts.size == last and are_shortcuts(shortcuts, prefixes, blocks, room, gap)
     invariant prefixes.size == last + 1 and are_best(prefixes, blocks, room, gap)
     invariant 0 <= earliest <= last and width == width_of(blocks, earliest, last, gap) - gap
     invariant width <= room.width
@@ -94,7 +99,8 @@ fn best_prefixes(blocks: [Block], room: Extent, gap: Length) -> List<Prefix> {
       earliest += 1
     }
 
-    next = next_prefix(prefixes, blocks, reach, earliest, room, gap)
+    shortcuts.push(next_shortcut(shortcuts, prefixes, blocks, reach, room, gap))
+    next = next_prefix(shortcuts, prefixes, blocks, reach, earliest, room, gap)
     proof still_best(prefixes, next, blocks, earliest, room, gap)
     prefixes.push(next)
   }
@@ -103,7 +109,8 @@ fn best_prefixes(blocks: [Block], room: Extent, gap: Length) -> List<Prefix> {
 }
 
 // The best way to wrap one more block, if the last row can't start before `earliest`.
-inline fn next_prefix(
+fn next_prefix(
+  shortcuts: [Choice],
   prefixes: [Prefix],
   blocks: [Block],
   reach: [Size],
@@ -112,42 +119,87 @@ inline fn next_prefix(
   gap: Length,
 ) -> Prefix {
   proved require earliest < prefixes.size <= blocks.size and are_reaches(reach, blocks)
-  proved require is_rising(prefixes)
-  claim earliest <= result.last_row_start < prefixes.size
-  claim result.height == too_tall(room, gap)
-    or (result.height < too_tall(room, gap)
-      and result.height
-        == with_last_row(prefixes, blocks, result.last_row_start, prefixes.size, gap))
-  claim every start in earliest..prefixes.size {
-    result.height <= with_last_row(prefixes, blocks, start, prefixes.size, gap)
+  proved require is_rising(prefixes) and shortcuts.size == prefixes.size
+  proved require are_shortcuts(shortcuts, prefixes, blocks, room, gap)
+  claim is_best_from(result, earliest, prefixes.size, prefixes, blocks, room, gap)
+
+  last = prefixes.size - 1
+  var choice = candidate(last, max(reach[last], earliest), prefixes, blocks, room, gap)
+  while choice.from > earliest {
+    decreases choice.from
+    invariant choice.from >= earliest and is_choice(choice, last, prefixes, blocks, room, gap)
+    invariant choice.from == earliest or follows_taller(choice.from, last, blocks)
+
+    tallest = choice.from - 1
+    further = if shortcuts[tallest].from >= earliest {
+      shortcuts[tallest]
+    } else {
+      candidate(tallest, max(reach[tallest], earliest), prefixes, blocks, room, gap)
+    }
+
+    proof choices_join(choice, further, last, prefixes, blocks, room, gap)
+    choice = joined(choice, further)
+  }
+
+  choice.best
+}
+
+// Where heights keep falling, every block in a row is a candidate. So each block keeps the best of
+// 1, 3, 7 or more of them, as in a skew binary list, and a few such shortcuts cover any row.
+fn next_shortcut(
+  shortcuts: [Choice],
+  prefixes: [Prefix],
+  blocks: [Block],
+  reach: [Size],
+  room: Extent,
+  gap: Length,
+) -> Choice {
+  proved require shortcuts.size + 1 == prefixes.size <= blocks.size and are_reaches(reach, blocks)
+  proved require is_rising(prefixes) and are_shortcuts(shortcuts, prefixes, blocks, room, gap)
+  claim is_shortcut(result, shortcuts.size, prefixes, blocks, room, gap)
+
+  last = shortcuts.size
+  own = candidate(last, reach[last], prefixes, blocks, room, gap)
+  near = shortcuts.get(own.from - 1) else return own
+  far = shortcuts.get(near.from - 1) else return own
+  if near.candidates != far.candidates { return own }
+  proof choices_join(own, near, last, prefixes, blocks, room, gap)
+  proof choices_join(joined(own, near), far, last, prefixes, blocks, room, gap)
+  joined(joined(own, near), far)
+}
+
+// Fewer blocks never need more height. So of the last rows in which this block is the tallest, only
+// the one with the earliest start is worth trying.
+fn candidate(
+  tallest: Size,
+  start: Size,
+  prefixes: [Prefix],
+  blocks: [Block],
+  room: Extent,
+  gap: Length,
+) -> Choice {
+  proved require start <= tallest < prefixes.size <= blocks.size and is_rising(prefixes)
+  proved require every i in start..tallest { blocks[i].height <= blocks[tallest].height }
+  claim result.from == start and is_choice(result, tallest, prefixes, blocks, room, gap)
+
+  prove every i in start..tallest + 1 {
+    height_of(blocks, i, tallest + 1) == blocks[tallest].height
   }
 
   // All heights that don't fit count as the least of them, so that they can't add up without limit.
-  last = prefixes.size - 1
-  var best = Prefix { height: room.height + gap + 1, last_row_start: last }, tallest = last
+  height = min(prefixes[start].height + blocks[tallest].height + gap, room.height + gap + 1)
+  Choice { from: start, candidates: 1, best: Prefix { height, last_row_start: start } }
+}
 
-  // Fewer blocks never need more height. So for each block that could be the last row's tallest,
-  // only the earliest start is worth trying.
-  while tallest >= earliest {
-    decreases tallest + 1
-    invariant tallest < earliest
-      or every i in tallest..last + 1 { blocks[i].height <= blocks[tallest].height }
+// A tie goes to the later start.
+fn joined(later: Choice, earlier: Choice) -> Choice {
+  proved require later.candidates + earlier.candidates <= 1 << 56
 
-    // No start that has been passed would give shorter rows.
-    invariant every start in tallest + 1..last + 1 {
-      best.height <= with_last_row(prefixes, blocks, start, last + 1, gap)
-    }
-
-    start = max(reach[tallest], earliest)
-
-    // Every start from there to this block gives a last row of the same height.
-    prove every i in start..tallest + 1 { height_of(blocks, i, last + 1) == blocks[tallest].height }
-    height = prefixes[start].height + blocks[tallest].height + gap
-    if height < best.height { best = Prefix { height, last_row_start: start } }
-    tallest = start - 1
+  Choice {
+    from: earlier.from,
+    candidates: later.candidates + earlier.candidates,
+    best: if earlier.best.height < later.best.height { earlier.best } else { later.best },
   }
-
-  best
 }
 
 // For each block, how far back a row can start without taking in a taller one.

@@ -49,6 +49,85 @@ spec fn are_best(prefixes: [Prefix], blocks: [Block], room: Extent, gap: Int) ->
     and every end in 1..prefixes.size { is_unbeaten(prefixes, blocks, end, room, gap) }
 }
 
+// Whether this is the best way to wrap the first `end` blocks, of those whose last row starts at
+// `from` or later.
+spec fn is_best_from(
+  prefix: Prefix,
+  from: Int,
+  end: Int,
+  prefixes: [Prefix],
+  blocks: [Block],
+  room: Extent,
+  gap: Int,
+) -> Bool {
+  0 <= from <= prefix.last_row_start < end <= prefixes.size
+    and end <= blocks.size
+    and prefix.height
+      == min(too_tall(room, gap), with_last_row(prefixes, blocks, prefix.last_row_start, end, gap))
+    and every start in from..end {
+      prefix.height <= with_last_row(prefixes, blocks, start, end, gap)
+    }
+}
+
+spec fn is_choice(
+  choice: Choice,
+  last: Int,
+  prefixes: [Prefix],
+  blocks: [Block],
+  room: Extent,
+  gap: Int,
+) -> Bool {
+  choice.candidates <= last + 1 - choice.from
+    and is_best_from(choice.best, choice.from, last + 1, prefixes, blocks, room, gap)
+}
+
+// Whether the block before `from`, if there is one, is as tall as any from there to `last`.
+spec fn follows_taller(from: Int, last: Int, blocks: [Block]) -> Bool {
+  0 <= from <= last < blocks.size
+    and (from == 0 or every i in from..last + 1 { blocks[i].height <= blocks[from - 1].height })
+}
+
+spec fn is_shortcut(
+  choice: Choice,
+  last: Int,
+  prefixes: [Prefix],
+  blocks: [Block],
+  room: Extent,
+  gap: Int,
+) -> Bool {
+  is_choice(choice, last, prefixes, blocks, room, gap) and follows_taller(choice.from, last, blocks)
+}
+
+spec fn are_shortcuts(
+  shortcuts: [Choice],
+  prefixes: [Prefix],
+  blocks: [Block],
+  room: Extent,
+  gap: Int,
+) -> Bool {
+  every last, choice in shortcuts { is_shortcut(choice, last, prefixes, blocks, room, gap) }
+}
+
+// A row that takes in a taller block is as tall as it would be if it ended there. So the best start
+// for rows that end with that block is also the best for these longer ones.
+proof fn choices_join(
+  later: Choice,
+  earlier: Choice,
+  last: Int,
+  prefixes: [Prefix],
+  blocks: [Block],
+  room: Extent,
+  gap: Length,
+) {
+  require is_shortcut(later, last, prefixes, blocks, room, gap) and blocks.size <= 1 << 56
+  require is_choice(earlier, later.from - 1, prefixes, blocks, room, gap)
+  claim is_choice(joined(later, earlier), last, prefixes, blocks, room, gap)
+
+  prove every start in earlier.from..later.from {
+    height_of(blocks, start, last + 1) == height_of(blocks, start, later.from)
+  }
+}
+
 spec fn is_traced(breaks: [Size], prefixes: [Prefix]) -> Bool {
   count = prefixes.size - 1
   is_cut(breaks, count) and every row in 0..breaks.size + 1 {
