@@ -25,6 +25,16 @@ test "small windows that are already in separate rows don't move" {
   expect arrange(numbered(frames), screen).previews.map(preview => preview.frame) == frames
 }
 
+test "points that are already in separate rows don't move" {
+  frames = [Rect(100, 100, 0, 0), Rect(100, 500, 0, 0), Rect(100, 900, 0, 0)]
+  expect arrange(numbered(frames), screen).previews.map(preview => preview.frame) == frames
+}
+
+test "level lines that are already in a grid don't move" {
+  frames = List.filled_by(100, at => Rect(100 + at % 10 * 150, 50 + at / 10 * 100, 40, 0))
+  expect arrange(numbered(frames), screen).previews.map(preview => preview.frame) == frames
+}
+
 test "a tiny window among large ones can still be recognized" {
   windows = numbered(List.filled(11, screen) + [Rect(900, 500, 240, 120)])
   expect arrange(windows, screen).preview(11)?.frame.width == 160
