@@ -1,6 +1,7 @@
 // The rules alone would allow specks in a corner. These tests are about filling the screen and
 // staying near home.
-import overview { Rect, arrange }
+import overview { Extent, Options, Rect, Window, arrange }
+import random
 import ./helpers { center_x, center_y, desktop, ids_by_row, numbered, screen }
 
 test "tiled windows keep their grid" {
@@ -33,6 +34,33 @@ test "points that are already in separate rows don't move" {
 test "level lines that are already in a grid don't move" {
   frames = List.filled_by(100, at => Rect(100 + at % 10 * 150, 50 + at / 10 * 100, 40, 0))
   expect arrange(numbered(frames), screen).previews.map(preview => preview.frame) == frames
+}
+
+type Few = Int where 1 <= it <= 12
+
+test "windows that are already apart, in centered rows, don't move" (
+  seed: u32,
+  row_count: Few,
+  most_per_row: Few,
+) {
+  (max_width, max_half_height) = (each(0, 1, 200), each(0, 1, 100))
+  var rng = random.new(seed), windows = List<Window>(), top = 0
+  options = Options { gap: 1 + rng.below(30) }
+  for _ in 0..row_count {
+    half_heights = List.filled_by(1 + rng.below(most_per_row), _ => rng.below(max_half_height + 1))
+    middle = top + rng.below(200) + (half_heights.max() else panic("no row is empty"))
+    footer = 20 * rng.below(2)
+    var left = 0
+    for half in half_heights {
+      frame = Rect(left + rng.below(200), middle - half, rng.below(max_width + 1), 2 * half)
+      windows.push(Window { id: windows.size, frame, caption: Extent(frame.width, footer) })
+      left = frame.right() + options.gap
+      top = max(top, frame.bottom() + options.caption_gap + footer + options.gap)
+    }
+  }
+
+  expect arrange(windows, Rect(0, 0, 6000, 6000), options).previews.map(preview => preview.frame)
+    == windows.map(window => window.frame)
 }
 
 test "a tiny window among large ones can still be recognized" {
