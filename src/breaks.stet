@@ -39,7 +39,10 @@ pub fn existing_breaks(windows: [Window]) -> List<Size> {
 
   var breaks = List<Size>()
   for at in 1..windows.size {
-    if windows[at].frame.y >= windows[at - 1].frame.bottom() { breaks.push(at) }
+    (before, frame) = (windows[at - 1].frame, windows[at].frame)
+
+    // The second test is for windows with no height, which can be on the same line.
+    if frame.y >= before.bottom() and frame.bottom() > before.y { breaks.push(at) }
   }
 
   breaks

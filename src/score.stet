@@ -17,7 +17,9 @@ pub fn score(previews: [Preview], stage: Stage) -> F64 {
     drift += drift_of(preview, stage)
   }
 
-  size / (F64(previews.size) + drift_weight * drift + split_weight * F64(splits(previews)))
+  // Points have no size, but their moves still have to count.
+  max(size, 1.0)
+    / (F64(previews.size) + drift_weight * drift + split_weight * F64(splits(previews)))
 }
 
 // How often a group is interrupted, by the end of a row or by a window from outside it.
