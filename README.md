@@ -70,7 +70,7 @@ For `arrange`:
 
 The claims define the order, the sizes and what fits in src/order_rules.stet, src/size_rules.stet and src/cut_rules.stet. The proofs take those definitions on trust, so the floor and the refusals are also tested against a separate, plain model (tests/model.tests).
 
-Every call ends, and none panics, given enough memory. Building a value is the exception: sizes can't be negative, and a rectangle's edges have to fit in 32 bits. That's checked at run time as you build a `Rect`, an `Extent` or `Options`, which panics if it's false, so check numbers from outside first, as with `Length.of(n)` and `Coordinate.of(n)`.
+Every call ends, and none panics, given enough memory. Building a value is the exception: sizes can't be negative, and a rectangle's edges have to fit in 32 bits. That's checked at run time as you build a `Rect`, an `Extent` or `Options`, which panics if it's false, so give numbers from outside to `Rect.of(x, y, width, height)` or `Length.of(n)`, which return none instead.
 
 ## What's only tested
 - Which of the layouts that reach the floor is chosen: that it fills the screen, stays near the windows' places and keeps groups together.

@@ -21,6 +21,24 @@ pub fn Rect.new(x: Coordinate, y: Coordinate, width: Length, height: Length) -> 
   Rect { x, y, width, height }
 }
 
+// For numbers from outside. Returns none where `Rect(…)` would panic.
+pub fn Rect.of(x: Int, y: Int, width: Int, height: Int) -> Rect? {
+  claim (result is not none) == (is_span(x, width) and is_span(y, height))
+  claim if result is some(rect) {
+    rect.x == x and rect.y == y and rect.width == width and rect.height == height
+  }
+
+  (left, top) = (try Coordinate.of(x), try Coordinate.of(y))
+  extent = Extent(try Length.of(width), try Length.of(height))
+  if left + extent.width > max_pixels or top + extent.height > max_pixels { return none }
+  Rect(left, top, extent.width, extent.height)
+}
+
+// Whether the length isn't negative, and it and both of its ends fit in 32 bits.
+spec fn is_span(start: Int, length: Int) -> Bool {
+  0 <= length < 1 << 31 and -(1 << 31) <= start and start + length < 1 << 31
+}
+
 pub fn Rect.extent(self) -> Extent {
   claim result.width == @width and result.height == @height
 
