@@ -63,7 +63,7 @@ For every layout that's returned, by `arrange` or after any number of closes:
 - The arrow keys reach every preview from any other (proved.stet).
 
 For `arrange`:
-- It reports a duplicate id exactly when there is one. Otherwise it fails with `:no_room` exactly when no cut of the top-to-bottom order into rows fits, even with a pixel for each preview. So it never refuses windows that would fit in one row.
+- It reports a duplicate id exactly when there is one, and the id is one that two windows share. Otherwise it fails with `:no_room` exactly when no cut of the top-to-bottom order into rows fits, even with a pixel for each preview. So it never refuses windows that would fit in one row.
 - The longest preview is at least four fifths of the best length.
 - Every other preview's size follows from the longest one's: all shrink by one factor, except that a small one stops at the recognizable size.
 - A caption that has any height is `caption_gap` below its preview.

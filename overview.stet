@@ -14,7 +14,7 @@ import ./src/neighbors
 import ./src/preview as placed
 import ./src/rules {
   fit_in_one_row, has_distinct_ids, is_captioned, is_gentle_removal, is_in_reading_order, is_inside,
-  is_nearest_in_row, is_next_toward, lies_toward,
+  is_nearest_in_row, is_next_toward, is_shared_id, lies_toward,
 }
 import ./src/search { best_previews }
 import ./src/size_rules { can_fit, is_to_scale, reaches_floor }
@@ -82,6 +82,7 @@ pub fn arrange(windows: [Window], area: Rect, options: Options = Options {}) -> 
 
   claim if succeeds { result.area == area and result.gap == options.gap }
   claim (fails :duplicate_id(_)) == not has_distinct_ids(windows)
+  claim if fails :duplicate_id(id) { is_shared_id(id, windows) }
   claim terminates
 
   if repeated_id(windows) is some(id) { fail :duplicate_id(id) }
@@ -146,6 +147,7 @@ fn Layout.position(self, id: Int) -> Size? {
 
 fn repeated_id(windows: [Window]) -> Int? {
   claim (result is none) == has_distinct_ids(windows)
+  claim if result is some(id) { is_shared_id(id, windows) }
 
   var seen = Set<Int>()
   for at, window in windows {

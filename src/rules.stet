@@ -83,6 +83,12 @@ pub spec fn has_distinct_ids(windows: [Window]) -> Bool {
   }
 }
 
+pub spec fn is_shared_id(id: Int, windows: [Window]) -> Bool {
+  any j in 0..windows.size {
+    windows[j].id == id and any i in 0..j { windows[i].id == id }
+  }
+}
+
 // Whether there's room for all of the windows side by side, with a pixel and a whole caption each.
 pub spec fn fit_in_one_row(windows: [Window], area: Rect, options: Options) -> Bool {
   windows.sum(window => max(1, window.caption.width) + options.gap) - options.gap <= area.width
