@@ -30,7 +30,7 @@ fn main() {
 
 | Call | What it returns |
 |-|-|
-| `arrange(windows, area, options)` | A layout. It fails with `:duplicate_id(id)`, or with `:no_room` if the captions and gaps don't leave a pixel for each preview. |
+| `arrange(windows, area, options)` | A layout. It fails with `:duplicate_id(id)`, or with `:no_room` if the captions and gaps don't leave a pixel for each preview, in any rows that keep the top-to-bottom order. |
 | `layout.previews` | Every preview, row by row from the left. Each has its `window`, its `row`, and the rectangles `frame`, `caption` and `bounds`, which holds both. |
 | `layout.preview(id)` | One window's preview, or none. |
 | `layout.neighbor(id, direction)` | The id to the `:left` or `:right` in the same row, or of the nearest center one row `:up` or `:down`, where a tie goes to the left. It's none at an edge. |
@@ -40,14 +40,14 @@ fn main() {
 |-|-|-|
 | `gap` | 24 | The least space between two windows' previews or captions. |
 | `caption_gap` | 6 | The space between a preview and the caption below it. |
-| `recognizable_size` | 160 | Windows shrink by one factor, but a small one stops when its longer side is down to this. It only gets smaller if the largest has to as well. |
-| `trim_captions_to` | none | Cuts a caption to this width or its preview's, whichever is greater, and you shorten the text to match. Without it, captions get their full size, so one long title can crowd out the previews. |
+| `recognizable_size` | 160 | Windows shrink by one factor, but a small one stops when its longer side is down to this. It only gets smaller if the largest preview does too. |
+| `trim_captions_to` | none | Cuts a caption to this width or its preview's, whichever is greater, and you shorten the text to match. Without it, captions get their full size, so long titles can shrink every preview to a speck. Set it unless you limit titles yourself. |
 
 The package deals the windows into rows from top to bottom, with a group's members one after another. It tries several row counts, and keeps the one with the best mix of large previews, short moves and unbroken groups.
 
 That mix has a floor. Of all the ways to cut that order into rows, take the one that allows the largest previews, counting captions, gaps and the recognizable size. The longest side of any preview there is the *best length*. In a new overview, **the longest side of any preview is at least four fifths of the best length**, even if a group has to take several rows for it.
 
-A hundred windows take about a millisecond, and 100,000 about two seconds (bench/main.stet).
+A hundred windows take about a millisecond, and 100,000 about two seconds (bench/main.stet). `preview`, `neighbor` and `without` each go through the previews, so to visit them all, loop over `layout.previews`.
 
 The demo draws a desktop, its overview and a close: `stet build demo/main.stet -o tmp/demo && tmp/demo > tmp/demo.svg`.
 
@@ -74,8 +74,9 @@ Every call ends, and none panics, given enough memory. Building a value is the e
 
 ## What's only tested
 - Which of the layouts that reach the floor is chosen: that it fills the screen, stays near the windows' places and keeps groups together.
+- That windows which are already apart, in centered rows, stay where they are.
 - That when the floor rules out the best mix, every group stays in one row if that can reach the floor.
 - That the rows that are returned follow the top-to-bottom order, and that the order in which windows are passed doesn't matter.
 - That rows are numbered from 0 with none skipped, and that `bounds` is no larger than it has to be.
 - That previews do slide over the hole after a close, and that each keeps its caption gap.
-- The speed. test/large.stet only catches a great slowdown.
+- The speed. test/large.stet and test/growth.stet only catch a great slowdown.

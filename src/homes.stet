@@ -3,8 +3,8 @@ import ./geometry { Coordinate, Length, Rect }
 import ./input { Window }
 
 // Maps the desktop, which is the box around all of the windows, into the area. Along each axis the
-// desktop is only moved or squeezed as far as it must be, so a window that's on a screen of the
-// area's size and place has its own center as its home.
+// desktop is only moved or squeezed as far as it must be, so if all of the windows are inside the
+// area, each has its own center as its home.
 pub type Homes { across: Axis, down: Axis }
 
 // The distance between any two coordinates.

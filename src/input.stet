@@ -19,7 +19,7 @@ pub data Options {
   gap: Length = 24,
   // The space between a preview and its own caption.
   caption_gap: Length = 6,
-  // No preview's longer side is shrunk below this, unless the screen is so crowded that all are.
+  // No preview's longer side is shrunk below this, unless all are.
   recognizable_size: Length = 160,
   // If this is set, a caption is cut to this width or its preview's, whichever is greater.
   trim_captions_to: Length? = none,
