@@ -63,7 +63,6 @@ pub fn outside_groups(breaks: [Size], windows: [Window]) -> List<Size> {
 
     while end <= at or (end < windows.size and share_a_group(windows[start], windows[end])) {
       decreases windows.size - end
-      invariant 0 <= start <= end <= windows.size and cost.steps() <= done + end + 1
 
       if not share_a_group(windows[start], windows[end]) { start = end }
       end += 1

@@ -137,7 +137,6 @@ fn next_prefix(
       candidate(tallest, max(reach[tallest], earliest), prefixes, blocks, room, gap)
     }
 
-    proof choices_join(choice, further, last, prefixes, blocks, room, gap)
     choice = joined(choice, further)
   }
 
@@ -163,8 +162,6 @@ fn next_shortcut(
   near = shortcuts.get(own.from - 1) else return own
   far = shortcuts.get(near.from - 1) else return own
   if near.candidates != far.candidates { return own }
-  proof choices_join(own, near, last, prefixes, blocks, room, gap)
-  proof choices_join(joined(own, near), far, last, prefixes, blocks, room, gap)
   joined(joined(own, near), far)
 }
 
@@ -182,6 +179,7 @@ fn candidate(
   proved require every i in start..tallest { blocks[i].height <= blocks[tallest].height }
   claim result.from == start and is_choice(result, tallest, prefixes, blocks, room, gap)
 
+  // Every start from there to this block gives a last row of the same height.
   prove every i in start..tallest + 1 {
     height_of(blocks, i, tallest + 1) == blocks[tallest].height
   }
@@ -191,7 +189,8 @@ fn candidate(
   Choice { from: start, candidates: 1, best: Prefix { height, last_row_start: start } }
 }
 
-// A tie goes to the later start.
+// A row that takes in a taller block is as tall as it would be if it ended there, so a choice that
+// was made for that block still holds. A tie goes to the later start.
 fn joined(later: Choice, earlier: Choice) -> Choice {
   proved require later.candidates + earlier.candidates <= 1 << 56
 

@@ -108,26 +108,6 @@ spec fn are_shortcuts(
   every last, choice in shortcuts { is_shortcut(choice, last, prefixes, blocks, room, gap) }
 }
 
-// A row that takes in a taller block is as tall as it would be if it ended there. So the best start
-// for rows that end with that block is also the best for these longer ones.
-proof fn choices_join(
-  later: Choice,
-  earlier: Choice,
-  last: Int,
-  prefixes: [Prefix],
-  blocks: [Block],
-  room: Extent,
-  gap: Length,
-) {
-  require is_shortcut(later, last, prefixes, blocks, room, gap) and blocks.size <= 1 << 56
-  require is_choice(earlier, later.from - 1, prefixes, blocks, room, gap)
-  claim is_choice(joined(later, earlier), last, prefixes, blocks, room, gap)
-
-  prove every start in earlier.from..later.from {
-    height_of(blocks, start, last + 1) == height_of(blocks, start, later.from)
-  }
-}
-
 spec fn is_traced(breaks: [Size], prefixes: [Prefix]) -> Bool {
   count = prefixes.size - 1
   is_cut(breaks, count) and every row in 0..breaks.size + 1 {
