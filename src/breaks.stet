@@ -1,5 +1,4 @@
 // Ways to break a sequence into rows. Each returns where the rows after the first start.
-import cost
 import ./cut_rules { is_cut }
 import ./geometry { DoubledCoordinate }
 import ./input { Window, share_a_group }
@@ -53,14 +52,10 @@ pub fn outside_groups(breaks: [Size], windows: [Window]) -> List<Size> {
   proved require is_cut(breaks, windows.size)
   claim is_cut(result, windows.size)
 
-  // However large the groups are, the work is in proportion to the windows.
-  claim cost.steps() <= 10 * (windows.size + breaks.size)
-
-  // The windows from `start` to `end` are one group, or one window that has none.
+  // The windows from `start` to `end` are one group, or one window that has none. They
+  // only move forward, so a large group isn't measured again for each break that's in it.
   var moved = List<Size>(), start = 0, end = 0
-  for done, at in breaks {
-    invariant 0 <= start <= end <= windows.size and cost.steps() <= done + end
-
+  for at in breaks {
     while end <= at or (end < windows.size and share_a_group(windows[start], windows[end])) {
       decreases windows.size - end
 

@@ -107,6 +107,22 @@ fn every_pattern_is_quick() -> Bool {
   slow == 0
 }
 
+// In an area that's one window wide, every proposal has a break for nearly every window.
+fn many_breaks_are_quick() -> Bool {
+  count = 30_000
+  usual = usual_time(count)
+  Placement.all.all(placement => {
+    windows = patterned(count, placement, :equal, :one_group)
+    is_quick("one group's {placement.name}", windows, Rect(0, 0, 8, 100 * count), usual)
+  })
+}
+
 fn main() -> u8 {
-  if [column_is_quick(), bar_chart_is_quick(), every_pattern_is_quick()].has(false) { 1 } else { 0 }
+  passed = [
+    column_is_quick(),
+    bar_chart_is_quick(),
+    every_pattern_is_quick(),
+    many_breaks_are_quick(),
+  ]
+  if passed.has(false) { 1 } else { 0 }
 }
