@@ -82,11 +82,15 @@ fn best_prefixes(blocks: [Block], room: Extent, gap: Length) -> List<Prefix> {
   var prefixes: List<Prefix> = [Prefix { height: 0, last_row_start: 0 }]
   var shortcuts = List<Choice>(), earliest = 0, width = -gap
   for last, block in blocks {
-    invariant shortcuts.size == last and are_shortcuts(shortcuts, prefixes, blocks, room, gap)
-    invariant prefixes.size == last + 1 and are_best(prefixes, blocks, room, gap)
+    // The later invariants imply these three, but `stet add` needs them to see that the loops end.
+    invariant shortcuts.size == last and prefixes.size == last + 1
+    invariant every i, each in shortcuts { each.from <= i and each.best.last_row_start <= i }
+    invariant every i in 1..prefixes.size { prefixes[i].last_row_start < i }
+
+    invariant are_shortcuts(shortcuts, prefixes, blocks, room, gap)
+    invariant are_best(prefixes, blocks, room, gap)
     invariant 0 <= earliest <= last and width == width_of(blocks, earliest, last, gap) - gap
     invariant width <= room.width
-    invariant every i in 1..prefixes.size { prefixes[i].last_row_start < i }
     invariant earliest == 0 or width_of(blocks, earliest - 1, last, gap) - gap > room.width
 
     width += gap + block.width
@@ -109,7 +113,7 @@ fn best_prefixes(blocks: [Block], room: Extent, gap: Length) -> List<Prefix> {
 }
 
 // The best way to wrap one more block, if the last row can't start before `earliest`.
-fn next_prefix(
+inline fn next_prefix(
   shortcuts: [Choice],
   prefixes: [Prefix],
   blocks: [Block],
@@ -177,7 +181,8 @@ fn candidate(
 ) -> Choice {
   proved require start <= tallest < prefixes.size <= blocks.size and is_rising(prefixes)
   proved require every i in start..tallest { blocks[i].height <= blocks[tallest].height }
-  claim result.from == start and is_choice(result, tallest, prefixes, blocks, room, gap)
+  claim result.from == start
+  claim is_choice(result, tallest, prefixes, blocks, room, gap)
 
   // Every start from there to this block gives a last row of the same height.
   prove every i in start..tallest + 1 {
