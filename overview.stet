@@ -16,6 +16,7 @@ import ./src/rules {
   fit_in_one_row, has_distinct_ids, is_captioned, is_gentle_removal, is_in_reading_order, is_inside,
   is_nearest_in_row, is_next_toward, is_shared_id, lies_toward,
 }
+import ./src/scaling { Scaling }
 import ./src/search { best_previews }
 import ./src/size_rules { can_fit, is_to_scale, reaches_floor }
 
@@ -44,6 +45,8 @@ pub type Layout {
   pub readonly previews: List<Preview>,
   pub readonly area: Rect,
   pub readonly gap: Length,
+  options: Options,
+  scaling: Scaling,
 }
   // No window is shown twice.
   claim has_distinct_ids(@previews.map(preview => preview.window))
@@ -51,6 +54,8 @@ pub type Layout {
   claim is_in_reading_order(@previews, @gap)
   // Nothing is drawn outside the area.
   claim every preview in @previews { is_inside(preview.bounds, @area) }
+
+Layout is Equal
 
 // Gives each window a preview inside the area. The order of the windows doesn't matter.
 pub fn arrange(windows: [Window], area: Rect, options: Options = Options {}) -> Layout
@@ -87,7 +92,7 @@ pub fn arrange(windows: [Window], area: Rect, options: Options = Options {}) -> 
 
   if repeated_id(windows) is some(id) { fail :duplicate_id(id) }
   previews = best_previews(windows, area, options) else fail :no_room
-  Layout { previews, area, gap: options.gap }
+  Layout { previews, area, gap: options.gap, options, scaling: Scaling(windows, previews, options) }
 }
 
 // Returns the preview of the window with this id.
@@ -136,7 +141,7 @@ pub fn Layout.without(self, id: Int) -> Layout {
   }
 
   closed = @position(id) else return self
-  Layout { previews: close_up(@previews, closed, @gap), area: @area, gap: @gap }
+  Layout { ..self, previews: close_up(@previews, closed, @gap) }
 }
 
 fn Layout.position(self, id: Int) -> Size? {

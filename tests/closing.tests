@@ -61,3 +61,7 @@ test "on average, closing moves the previews less than half as far as arranging 
 
   expect gentle < fresh / 2.0
 }
+
+test "layouts can be compared" {
+  expect grid(2, 2).without(9) == grid(2, 2) and grid(2, 2).without(1) != grid(2, 2)
+}
