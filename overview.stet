@@ -7,8 +7,10 @@ pub module
 must not panic
 must terminate
 
+import ./src/board { Board, Target }
 import ./src/closing { close_up }
 import ./src/geometry
+import ./src/homes { Homes }
 import ./src/input
 import ./src/neighbors
 import ./src/preview as placed
@@ -19,6 +21,7 @@ import ./src/rules {
 import ./src/scaling { Scaling }
 import ./src/search { best_previews }
 import ./src/size_rules { can_fit, is_to_scale, reaches_floor }
+import ./src/spots { spots_for_newcomer }
 
 pub type Coordinate = geometry.Coordinate
 pub type Length = geometry.Length
@@ -56,6 +59,13 @@ pub type Layout {
   claim every preview in @previews { is_inside(preview.bounds, @area) }
 
 Layout is Equal
+
+// An overview after a window has opened or changed.
+pub data Update {
+  layout: Layout,
+  // Whether it's a new overview, in which any preview may have gone anywhere.
+  is_afresh: Bool,
+}
 
 // Gives each window a preview inside the area. The order of the windows doesn't matter.
 pub fn arrange(windows: [Window], area: Rect, options: Options = Options {}) -> Layout
@@ -143,6 +153,26 @@ pub fn Layout.without(self, id: Int) -> Layout {
   closed = @position(id) else return self
   Layout { ..self, previews: close_up(@previews, closed, @gap) }
 }
+
+// Returns the layout after a window opens. It's drawn at the overview's scale, and the other
+// previews slide as little as they can to make room for it.
+pub fn Layout.with_opened(self, window: Window) -> Update fails Problem {
+  if @position(window.id) is not none { fail :duplicate_id(window.id) }
+  windows = @windows() + [window]
+  if @previews.is_empty() { return @afresh(windows) }
+  homes = Homes(windows, @area)
+  target = Target { x: homes.x(window), y: homes.y(window) }
+  spots = spots_for_newcomer(@previews, window)
+  previews = Board(@previews, @area, @gap).place(@scaling.tile(window, @options), spots, target)
+    else return @afresh(windows)
+  Update { layout: Layout { ..self, previews }, is_afresh: false }
+}
+
+fn Layout.afresh(self, windows: [Window]) -> Update fails Problem {
+  Update { layout: arrange(windows, @area, @options), is_afresh: true }
+}
+
+fn Layout.windows(self) -> List<Window> { @previews.map(preview => preview.window) }
 
 fn Layout.position(self, id: Int) -> Size? {
   claim every at, preview in @previews { (result == at) == (preview.window.id == id) }

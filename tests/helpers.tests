@@ -1,7 +1,18 @@
-import overview { Extent, Layout, Options, Rect, Window }
+import overview { Extent, Layout, Options, Rect, Update, Window }
 import random
 
 pub const screen = Rect(0, 0, 1920, 1080)
+
+pub const small_screen = Rect(0, 0, 1000, 600)
+pub const gap_of_20 = Options { gap: 20 }
+
+// Each of these has a corner of the small screen, so its preview is exactly on it.
+pub const corner_windows = numbered([
+  Rect(0, 0, 300, 200),
+  Rect(700, 0, 300, 200),
+  Rect(0, 400, 300, 200),
+  Rect(700, 400, 300, 200),
+])
 
 pub type Count = Int where 1 <= it <= 40
 
@@ -38,6 +49,16 @@ pub fn grouped_desktop(seed: u32, count: Size) -> List<Window> {
 
 pub fn ids_by_row(layout: Layout) -> List<List<Int>> {
   layout.previews.chunks_by(preview => preview.row).map(row => row.map(each => each.window.id))
+}
+
+// The previews' frames, in the order of their ids.
+pub fn frames_by_id(layout: Layout) -> List<Rect> {
+  layout.previews.sorted_by(preview => preview.window.id).map(preview => preview.frame)
+}
+
+pub fn not_afresh(update: Update) -> Layout {
+  expect not update.is_afresh
+  update.layout
 }
 
 fn overlap(a: Rect, b: Rect) -> Bool {

@@ -1,0 +1,68 @@
+import overview { Extent, Layout, Rect, Window, arrange }
+import ./helpers {
+  corner_windows, frames_by_id, gap_of_20, ids_by_row, not_afresh, numbered, small_screen,
+}
+
+// Its id follows those of the corners.
+const fifth = Window { id: 4, frame: Rect(350, 20, 300, 200) }
+
+fn arranged(windows: [Window]) -> Layout { arrange(windows, small_screen, gap_of_20) }
+
+// The newcomer's id is the next one.
+fn opened(layout: Layout, frame: Rect) -> Layout {
+  not_afresh(layout.with_opened(Window { id: layout.previews.size, frame }))
+}
+
+test "a newcomer takes the free place that's nearest its window, and nothing else moves" {
+  layout = not_afresh(arranged(corner_windows).with_opened(fifth))
+  expect frames_by_id(layout) == corner_windows.map(each => each.frame) + [Rect(350, 0, 300, 200)]
+  expect layout.neighbor(0, :right) == 4
+}
+
+test "a newcomer prefers a row with a member of its group" {
+  var windows = copy corner_windows
+  windows[2].group = 1
+  layout = not_afresh(arranged(windows).with_opened(Window { ..fifth, group: 1 }))
+  expect frames_by_id(layout) == corner_windows.map(each => each.frame) + [Rect(350, 400, 300, 200)]
+}
+
+test "a newcomer goes after a window with the same center, which slides aside" {
+  layout = opened(arranged(corner_windows), Rect(700, 0, 300, 200))
+  expect ids_by_row(layout) == [[0, 1, 4], [2, 3]]
+  expect frames_by_id(layout)[1] == Rect(380, 0, 300, 200)
+}
+
+test "a newcomer starts a row that's further away, if nothing has to move for that" {
+  layout = opened(arranged(corner_windows), Rect(700, 0, 300, 160))
+  expect frames_by_id(layout) == corner_windows.map(each => each.frame) + [Rect(700, 220, 300, 160)]
+  expect ids_by_row(layout) == [[0, 1], [4], [2, 3]]
+}
+
+test "a row stays still for a newcomer that's a pixel taller" {
+  y = each(0, 400)
+  layout = opened(arranged(corner_windows), Rect(350, min(y, 399), 300, 201))
+  expect frames_by_id(layout)[..4] == corner_windows.map(each => each.frame)
+  expect frames_by_id(layout)[4] == Rect(350, min(y, 399), 300, 201)
+}
+
+test "a close leaves the scale as it was" {
+  layout = arranged(numbered([Rect(0, 0, 1960, 1200), Rect(10, 0, 1960, 1200)])).without(1)
+  expect frames_by_id(layout) == [Rect(255, 150, 490, 300)]
+  frames = frames_by_id(opened(layout, Rect(1000, 400, 400, 200)))
+  expect frames[0] == Rect(255, 150, 490, 300) and frames[1].extent() == Extent(160, 80)
+}
+
+test "an id that's already there is a duplicate" {
+  expect arranged(corner_windows).with_opened(Window { ..fifth, id: 0 }) fails :duplicate_id(0)
+}
+
+test "a caption that's wider than the area is refused" {
+  wide = Window { ..fifth, caption: Extent(1200, 20) }
+  expect arranged(corner_windows).with_opened(wide) fails :no_room
+}
+
+test "opening into an empty overview arranges afresh" {
+  update = arranged(corner_windows).without(0).without(1).without(2).without(3).with_opened(fifth)
+  expect update.is_afresh and update.layout == arranged([fifth])
+  expect frames_by_id(update.layout) == [fifth.frame]
+}
