@@ -7,7 +7,7 @@ pub module
 must not panic
 must terminate
 
-import ./src/board { Board, Target }
+import ./src/board { Target }
 import ./src/closing { close_up }
 import ./src/geometry
 import ./src/homes { Homes }
@@ -22,6 +22,7 @@ import ./src/scaling { Scaling }
 import ./src/search { best_previews }
 import ./src/size_rules { can_fit, is_to_scale, reaches_floor }
 import ./src/spots { spots_for_newcomer }
+import ./src/steady { Arrival, Settled }
 
 pub type Coordinate = geometry.Coordinate
 pub type Length = geometry.Length
@@ -155,7 +156,7 @@ pub fn Layout.without(self, id: Int) -> Layout {
 }
 
 // Returns the layout after a window opens. It's drawn at the overview's scale, and the other
-// previews slide as little as they can to make room for it.
+// previews slide as little as they can to make room for it. If there's none, they all shrink.
 pub fn Layout.with_opened(self, window: Window) -> Update fails Problem {
   if @position(window.id) is not none { fail :duplicate_id(window.id) }
   windows = @windows() + [window]
@@ -163,9 +164,9 @@ pub fn Layout.with_opened(self, window: Window) -> Update fails Problem {
   homes = Homes(windows, @area)
   target = Target { x: homes.x(window), y: homes.y(window) }
   spots = spots_for_newcomer(@previews, window)
-  previews = Board(@previews, @area, @gap).place(@scaling.tile(window, @options), spots, target)
-    else return @afresh(windows)
-  Update { layout: Layout { ..self, previews }, is_afresh: false }
+  arrival = Arrival { window, others: @previews, spots, target, area: @area, options: @options }
+  Settled { previews, scaling } = arrival.settle(@scaling, windows) else return @afresh(windows)
+  Update { layout: Layout { ..self, previews, scaling }, is_afresh: false }
 }
 
 fn Layout.afresh(self, windows: [Window]) -> Update fails Problem {

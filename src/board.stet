@@ -32,6 +32,10 @@ fn span_of_row(row: [Preview]) -> Span {
   Span { start: top, end: bottom, count: row.size }
 }
 
+pub fn Board.has_room(self, tile: Tile, spots: [Spot], target: Target) -> Bool {
+  spots.any(spot => @fit(tile, spot, target) is not none)
+}
+
 // Returns all of the previews, with the tile's at the best of these spots, or none if it fits at
 // none of them.
 pub fn Board.place(self, tile: Tile, spots: [Spot], target: Target) -> List<Preview>? {

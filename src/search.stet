@@ -30,13 +30,7 @@ pub fn best_previews(windows: [Window], area: Rect, options: Options) -> List<Pr
   claim if fit_in_one_row(windows, area, options) { result is not none }
 
   if windows.is_empty() { return List<Preview>() }
-  stage = Stage {
-    area,
-    gap: options.gap,
-    sizer: Sizer(windows, options),
-    homes: Homes(windows, area),
-  }
-
+  stage = stage_for(windows, area, options)
   anchors = Anchors(windows)
   ordered = top_to_bottom(windows, anchors)
   proof stage_is_faithful(stage, ordered, windows, area, options)
@@ -47,13 +41,31 @@ pub fn best_previews(windows: [Window], area: Rect, options: Options) -> List<Pr
   favorite = try highest_scoring(stage, ordered, proposed)
 
   // The score will trade any amount of size for short moves and whole groups, so there's a floor.
-  // A zoom is the length of the longest preview, which makes the best zoom the best length.
-  floor = (4 * best.zoom).ceil_div(5)
+  floor = floor_under(best)
   proof smaller_zoom_fits(stage, ordered, best.breaks, floor, best.zoom)
-  if favorite.any(preview => preview.frame.extent().long_side() >= floor) { return favorite }
+  if reaches(favorite, floor) { return favorite }
   reaching = finalists(stage, ordered, proposed, floor)
   prove not reaching.is_empty() and stage.cut_fits(ordered, reaching[0], floor)
   highest_scoring(stage, ordered, reaching)
+}
+
+// Whether the longest preview is at least four fifths of the best length, or there's no such
+// length.
+pub fn meets_floor(previews: [Preview], windows: [Window], area: Rect, options: Options) -> Bool {
+  ordered = top_to_bottom(windows, Anchors(windows))
+  best = tightest_rows(stage_for(windows, area, options), ordered) else return true
+  reaches(previews, floor_under(best))
+}
+
+fn stage_for(windows: [Window], area: Rect, options: Options) -> Stage {
+  Stage { area, gap: options.gap, sizer: Sizer(windows, options), homes: Homes(windows, area) }
+}
+
+// A zoom is the length of the longest preview, which makes the best zoom the best length.
+fn floor_under(best: Wrapping) -> Zoom { (4 * best.zoom).ceil_div(5) }
+
+fn reaches(previews: [Preview], floor: Zoom) -> Bool {
+  previews.any(preview => preview.frame.extent().long_side() >= floor)
 }
 
 fn highest_scoring(stage: Stage, windows: [Window], proposed: [List<Size>]) -> List<Preview>? {

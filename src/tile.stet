@@ -68,7 +68,7 @@ pub fn Sizer.tile(self, window: Window, zoom: Zoom) -> Tile {
 
 // All windows shrink by the same factor, but a small one stops at the recognizable size. It only
 // shrinks further once the largest has come down to that size too.
-fn Sizer.long_side(self, real: Length, zoom: Zoom) -> Length {
+pub fn Sizer.long_side(self, real: Length, zoom: Zoom) -> Length {
   claim min(real, min(@options.recognizable_size, zoom)) <= result <= real
   claim result >= min(real, 1)
 

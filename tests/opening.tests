@@ -66,3 +66,45 @@ test "opening into an empty overview arranges afresh" {
   expect update.is_afresh and update.layout == arranged([fifth])
   expect frames_by_id(update.layout) == [fifth.frame]
 }
+
+test "the scale falls as little as will do, here by starting a row" {
+  full = opened(opened(arranged(corner_windows), fifth.frame), Rect(350, 400, 300, 200))
+  expect frames_by_id(full)[5] == Rect(350, 400, 300, 200)
+  layout = opened(full, Rect(100, 50, 300, 200))
+  expect ids_by_row(layout) == [[0, 4, 1], [6], [2, 5, 3]]
+  expect frames_by_id(layout).all(frame => frame.extent() == Extent(279, 186))
+  expect frames_by_id(layout)[0] == Rect(11, 0, 279, 186)
+}
+
+test "a fall to under four fifths of the best length arranges afresh" {
+  small = [Rect(0, 0, 100, 100), Rect(0, 250, 100, 100), Rect(0, 500, 100, 100)]
+  layout = arranged(numbered(small))
+  expect ids_by_row(layout) == [[0], [1], [2]]
+  update = layout.with_opened(Window { id: 3, frame: small_screen })
+  expect update.is_afresh and update.layout == arranged(numbered(small + [small_screen]))
+}
+
+test "a fall to exactly four fifths doesn't" {
+  // The best length is 500. Beside one of the small windows, there's room for the area's height
+  // less 120.
+  windows = numbered([Rect(0, 0, 100, 100), Rect(0, 250, 100, 100), Rect(0, 0, 500, 500)])
+  height = each(519, 520)
+  update = arrange(windows[..2], Rect(0, 0, 1000, height), gap_of_20).with_opened(windows[2])
+  expect update.is_afresh == (height == 519)
+  expect update.is_afresh or frames_by_id(update.layout)[2].extent() == Extent(400, 400)
+}
+
+test "a newcomer is let in where it fits, even if a new overview would be refused" {
+  // From top to bottom, the two wide captions would come first and need a row each.
+  windows = List.filled_by(4, id => Window {
+    id,
+    frame: Rect(200 * id, [0, 60, 70, 10][id], 400, 400),
+    caption: Extent([700, 200, 200, 700][id], 20),
+  })
+
+  area = Rect(0, 0, 1000, 100)
+  lowest = Window { ..windows[3], frame: Rect(600, 80, 400, 400) }
+  layout = arrange(windows[..3] + [lowest], area).without(3)
+  expect arrange(windows, area) fails :no_room
+  expect ids_by_row(not_afresh(layout.with_opened(windows[3]))) == [[0, 1], [2, 3]]
+}
