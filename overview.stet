@@ -21,7 +21,7 @@ import ./src/rules {
 import ./src/scaling { Scaling }
 import ./src/search { best_previews }
 import ./src/size_rules { can_fit, is_to_scale, reaches_floor }
-import ./src/spots { spots_for_newcomer }
+import ./src/spots { lift_out, spot_for_change, spots_for_newcomer }
 import ./src/steady { Arrival, Settled }
 
 pub type Coordinate = geometry.Coordinate
@@ -164,7 +164,28 @@ pub fn Layout.with_opened(self, window: Window) -> Update fails Problem {
   homes = Homes(windows, @area)
   target = Target { x: homes.x(window), y: homes.y(window) }
   spots = spots_for_newcomer(@previews, window)
-  arrival = Arrival { window, others: @previews, spots, target, area: @area, options: @options }
+  @settle(
+    Arrival { window, others: @previews, spots, target, area: @area, options: @options },
+    windows,
+  )
+}
+
+// Returns the layout after a window gets a new rectangle, caption or group. It stays in its row,
+// and room is made as for an opening. If no window has its id, nothing changes.
+pub fn Layout.with_changed(self, window: Window) -> Update fails Problem {
+  at = @position(window.id) else return Update { layout: self, is_afresh: false }
+  if @previews[at].window == window { return Update { layout: self, is_afresh: false } }
+  var windows = @windows()
+  windows[at] = window
+  was = @previews[at].frame
+  target = Target { x: was.x + was.width / 2, y: was.y + was.height / 2 }
+  others = lift_out(@previews, at)
+  spots = [spot_for_change(@previews, at, window)]
+  @settle(Arrival { window, others, spots, target, area: @area, options: @options }, windows)
+}
+
+// `windows` are all that are now open.
+fn Layout.settle(self, arrival: Arrival, windows: [Window]) -> Update fails Problem {
   Settled { previews, scaling } = arrival.settle(@scaling, windows) else return @afresh(windows)
   Update { layout: Layout { ..self, previews, scaling }, is_afresh: false }
 }

@@ -17,7 +17,7 @@ pub fn close_up(previews: [Preview], at: Size, gap: Length) -> List<Preview> {
   }
 
   closed = previews[at]
-  was_alone = previews.get(at - 1)?.row != closed.row and previews.get(at + 1)?.row != closed.row
+  was_alone = is_alone(previews, at)
   hole = gap + if was_alone { closed.bounds.height } else { closed.bounds.width }
   List.filled_by(previews.size - 1, i => {
     preview = previews[if i < at { i } else { i + 1 }]
@@ -28,4 +28,12 @@ pub fn close_up(previews: [Preview], at: Size, gap: Length) -> List<Preview> {
       preview.moved(if preview.row == closed.row { slide } else { 0 }, 0, preview.row)
     }
   })
+}
+
+// Whether the preview at `at` has its row to itself.
+pub fn is_alone(previews: [Preview], at: Size) -> Bool {
+  require at < previews.size
+
+  row = previews[at].row
+  previews.get(at - 1)?.row != row and previews.get(at + 1)?.row != row
 }

@@ -1,4 +1,5 @@
 // The places in an overview's reading order where one more preview may go.
+import ./closing { is_alone }
 import ./geometry { doubled_center_x }
 import ./input { Window }
 import ./preview { Preview }
@@ -26,11 +27,36 @@ pub fn spots_for_newcomer(previews: [Preview], window: Window) -> List<Spot> {
   center = doubled_center_x(window.frame)
   joining = List.filled_by(edges.size - 1, row => {
     (start, end) = (edges[row], edges[row + 1])
-    right = previews[start..end].find_where(other => doubled_center_x(other.window.frame) > center)
+    right = previews[start..end].find_where(other => center_of(other) > center)
     Spot { row, start, at: start + (right else (end - start)), end }
   })
 
   joining + List.filled_by(edges.size, row => new_row(row, edges[row]))
 }
+
+// The other previews, as they stand. If this one had a row to itself, the lower rows are
+// renumbered.
+pub fn lift_out(previews: [Preview], at: Size) -> List<Preview> {
+  was_alone = is_alone(previews, at)
+  List.filled_by(previews.size - 1, i => {
+    preview = previews[if i < at { i } else { i + 1 }]
+    preview.moved(0, 0, if was_alone and i >= at { preview.row - 1 } else { preview.row })
+  })
+}
+
+// Where the preview at `at` goes back once it's lifted out, if this is now its window. It stays in
+// its row, and only passes the windows whose centers it has passed.
+pub fn spot_for_change(previews: [Preview], at: Size, window: Window) -> Spot {
+  row = previews[at].row
+  edges = row_edges(previews)
+  (start, end) = (edges[row], edges[row + 1])
+  center = doubled_center_x(window.frame)
+  right = previews[start..at].find_where(other => center_of(other) > center)
+  left = previews[at + 1..end].find_last_where(other => center_of(other) < center)
+  to = if right is some(i) { start + i } else if left is some(i) { at + 1 + i } else { at }
+  Spot { row, start, at: to, end: end - 1 }
+}
+
+fn center_of(preview: Preview) -> Int { doubled_center_x(preview.window.frame) }
 
 fn new_row(row: Size, at: Size) -> Spot { Spot { row, start: at, at, end: at } }

@@ -1,4 +1,4 @@
-import overview { Extent, Layout, Options, Rect, Update, Window }
+import overview { Extent, Layout, Options, Rect, Update, Window, arrange }
 import random
 
 pub const screen = Rect(0, 0, 1920, 1080)
@@ -46,6 +46,8 @@ pub fn grouped_desktop(seed: u32, count: Size) -> List<Window> {
     group: if window.id % 3 == 2 { none } else { window.id % group_count },
   })
 }
+
+pub fn arranged(windows: [Window]) -> Layout { arrange(windows, small_screen, gap_of_20) }
 
 pub fn ids_by_row(layout: Layout) -> List<List<Int>> {
   layout.previews.chunks_by(preview => preview.row).map(row => row.map(each => each.window.id))

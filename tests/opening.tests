@@ -1,12 +1,10 @@
 import overview { Extent, Layout, Rect, Window, arrange }
 import ./helpers {
-  corner_windows, frames_by_id, gap_of_20, ids_by_row, not_afresh, numbered, small_screen,
+  arranged, corner_windows, frames_by_id, gap_of_20, ids_by_row, not_afresh, numbered, small_screen,
 }
 
 // Its id follows those of the corners.
 const fifth = Window { id: 4, frame: Rect(350, 20, 300, 200) }
-
-fn arranged(windows: [Window]) -> Layout { arrange(windows, small_screen, gap_of_20) }
 
 // The newcomer's id is the next one.
 fn opened(layout: Layout, frame: Rect) -> Layout {
