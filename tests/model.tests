@@ -49,9 +49,9 @@ fn place_in_order(window: Window, windows: [Window]) -> List<Int> {
   ]
 }
 
-fn are_grouped(a: Window, b: Window) -> Bool { a.group is not none and a.group == b.group }
+pub fn are_grouped(a: Window, b: Window) -> Bool { a.group is not none and a.group == b.group }
 
-fn life_size(windows: [Window]) -> Int {
+pub fn life_size(windows: [Window]) -> Int {
   windows.map(window => max(window.frame.width, window.frame.height)).max() else 0
 }
 
@@ -67,6 +67,6 @@ fn room_for(window: Window, life: Int, length: Int, options: Options) -> (Int, I
   (max(width, caption_width), scaled(window.frame.height, long, real) + footer)
 }
 
-fn scaled(side: Int, long: Int, real: Int) -> Int {
+pub fn scaled(side: Int, long: Int, real: Int) -> Int {
   if side == 0 { 0 } else { max(1, (side * long + real / 2) / real) }
 }
