@@ -80,7 +80,9 @@ fn Board.centered_in_row(self, spot: Spot, height: Length, wanted_top: Int) -> P
   centers = @previews[spot.start..spot.end].map(each => doubled_center_y(each.bounds))
   upper = ((centers.max() else never) - height).floor_div(2)
   lower = ((centers.min() else never) + 1 - height).floor_div(2)
-  choices = [upper, lower].filter_map(top => @rows.join(spot.row, top, height, wanted_top))
+  high = @rows.join(spot.row, upper, height, wanted_top)
+  if lower == upper { return high }
+  choices = [high, @rows.join(spot.row, lower, height, wanted_top)].filter_map(choice => choice)
   try choices.min_by(choice => (choice.cost, (choice.start - wanted_top).abs()))
 }
 

@@ -85,8 +85,8 @@ fn Track.part(self, wedge: Wedge, start: Int, wanted_start: Int) -> Parting? {
     decreases high - low
 
     middle = (low + high) / 2
-    (here, next) = (@cost(wedge, middle), @cost(wedge, middle + 1))
-    if next < here or (next == here and origin + middle < wanted_start) {
+    slope = @slope(wedge, middle)
+    if slope < 0 or (slope == 0 and origin + middle < wanted_start) {
       low = middle + 1
     } else {
       high = middle
@@ -96,12 +96,27 @@ fn Track.part(self, wedge: Wedge, start: Int, wanted_start: Int) -> Parting? {
   Parting { start: origin + low, cost: @cost(wedge, low), wedge, slack: low }
 }
 
-// The sum of every preview's slide, if this much slack ends up before the wedge.
+// The spans that the wedge reaches, if this much slack ends up before it.
+fn Track.reach(self, wedge: Wedge, slack: Slack) -> (Size, Size) {
+  Wedge { at, after, need, .. } = wedge
+  (
+    @marks[..at].partition_point(mark => mark.slack <= slack),
+    after + @marks[after..@spans.size].partition_point(mark => mark.slack <= slack + need),
+  )
+}
+
+// The sum of every preview's slide.
 fn Track.cost(self, wedge: Wedge, slack: Slack) -> i128 {
   Wedge { at, after, need, lead } = wedge
-  first = @marks[..at].partition_point(mark => mark.slack <= slack)
-  end = after + @marks[after..@spans.size].partition_point(mark => mark.slack < slack + need)
+  (first, end) = @reach(wedge, slack)
   @travel(first, at, slack) + @travel(at, after, slack + lead) + @travel(after, end, slack + need)
+}
+
+// How much that rises with one more pixel: the previews that go forward, less those that go back.
+fn Track.slope(self, wedge: Wedge, slack: Slack) -> Int {
+  (first, end) = @reach(wedge, slack)
+  turn = if slack + wedge.lead < @marks[wedge.at].slack { wedge.after } else { wedge.at }
+  (@marks[end].count - @marks[turn].count) - (@marks[turn].count - @marks[first].count)
 }
 
 // How far these spans' previews slide in all, if they all go one way until they have this slack.
