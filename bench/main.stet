@@ -21,5 +21,16 @@ fn main() {
     Console.print(
       "{count} windows arranged in {arranged - started}, and {left} kept in {closed - arranged}"
     )
+
+    // The first is like the rest. There's no room for the second at the overview's scale.
+    for frame in [windows[1].frame, Rect(0, 0, 20 * side, 10 * side)] {
+      before = Clock.monotonic()
+      opening = layout.with_opened(Window { id: count, frame })
+      opened = Clock.monotonic()
+      change = layout.with_changed(Window { id: 0, frame })
+      changed = Clock.monotonic()
+      Console.print("  one opened in {opened - before}, afresh: {opening.is_afresh}")
+      Console.print("  one changed in {changed - opened}, afresh: {change.is_afresh}")
+    }
   }
 }
