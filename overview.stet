@@ -16,13 +16,17 @@ import ./src/neighbors
 import ./src/preview as placed
 import ./src/rules {
   fit_in_one_row, has_distinct_ids, is_captioned, is_gentle_removal, is_in_reading_order, is_inside,
-  is_nearest_in_row, is_next_toward, is_shared_id, lies_toward,
+  is_nearest_in_row, is_next_toward, is_shared_id, lies_toward, skips_no_row,
 }
 import ./src/scaling { Scaling }
 import ./src/search { best_previews }
 import ./src/size_rules { can_fit, is_to_scale, reaches_floor }
-import ./src/spots { lift_out, spot_for_change, spots_for_newcomer }
+import ./src/spots {
+  is_new_among, lift_out, lifting_hides_nothing, spot_for_change, spots_for_newcomer,
+  taking_inserts,
+}
 import ./src/steady { Arrival, Settled }
+import ./src/steady_rules { is_insertion, keeps_rows, only_slides }
 
 pub type Coordinate = geometry.Coordinate
 pub type Length = geometry.Length
@@ -58,6 +62,10 @@ pub type Layout {
   claim is_in_reading_order(@previews, @gap)
   // Nothing is drawn outside the area.
   claim every preview in @previews { is_inside(preview.bounds, @area) }
+  claim skips_no_row(@previews)
+  // Every caption has its room, and every preview is drawn at the overview's scale.
+  claim @gap == @options.gap and every preview in @previews { is_captioned(preview, @options) }
+  claim @scaling.scale(@options).covers(@previews)
 
 Layout is Equal
 
@@ -96,7 +104,7 @@ pub fn arrange(windows: [Window], area: Rect, options: Options = Options {}) -> 
     result.previews.all(preview => is_captioned(preview, options))
   }
 
-  claim if succeeds { result.area == area and result.gap == options.gap }
+  claim if succeeds { result.area == area and result.options == options }
   claim (fails :duplicate_id(_)) == not has_distinct_ids(windows)
   claim if fails :duplicate_id(id) { is_shared_id(id, windows) }
   claim terminates
@@ -145,7 +153,7 @@ pub fn Layout.neighbor(self, id: Int, direction: Direction) -> Int? {
 // Returns the layout after a window is closed. The other previews slide together to close the hole,
 // and keep their sizes, rows and order. To let them grow and fill the area, call `arrange` again.
 pub fn Layout.without(self, id: Int) -> Layout {
-  claim result.area == @area and result.gap == @gap
+  claim result.area == @area and result.options == @options and result.scaling == @scaling
   claim match @position(id) {
     some(at) => is_gentle_removal(@previews, at, result.previews, @gap)
     none => result.previews == @previews
@@ -158,6 +166,21 @@ pub fn Layout.without(self, id: Int) -> Layout {
 // Returns the layout after a window opens. It's drawn at the overview's scale, and the other
 // previews slide as little as they can to make room for it. If there's none, they all shrink.
 pub fn Layout.with_opened(self, window: Window) -> Update fails Problem {
+  spec now_open = @previews.map(preview => preview.window) + [window]
+
+  // Unless it's arranged afresh, the others are left in their order and rows.
+  claim if succeeds and not result.is_afresh {
+    result.layout.is_steady(self, @previews, window, now_open)
+  }
+
+  claim if succeeds and result.is_afresh { result.layout == arrange(now_open, @area, @options) }
+  claim if succeeds and @previews.is_empty() { result.is_afresh }
+
+  // It's only refused if a new overview would be too.
+  claim if fails :no_room { not can_fit(now_open, @area, @options, 1) }
+  claim (fails :duplicate_id(_)) == @previews.any(preview => preview.window.id == window.id)
+  claim if fails :duplicate_id(id) { id == window.id }
+
   if @position(window.id) is not none { fail :duplicate_id(window.id) }
   windows = @windows() + [window]
   if @previews.is_empty() { return @afresh(windows) }
@@ -173,6 +196,26 @@ pub fn Layout.with_opened(self, window: Window) -> Update fails Problem {
 // Returns the layout after a window gets a new rectangle, caption or group. It stays in its row,
 // and room is made as for an opening. If no window has its id, nothing changes.
 pub fn Layout.with_changed(self, window: Window) -> Update fails Problem {
+  spec now_open =
+    @previews.map(each => if each.window.id == window.id { window } else { each.window })
+
+  // Unless it's arranged afresh, the others are left in their order, and every preview in its row.
+  claim if succeeds and not result.is_afresh and @position(window.id) is some(at) {
+    result.layout.is_steady(self, @previews.without(at), window, now_open)
+      and result.layout.position(window.id) is some(to)
+      and keeps_rows(@previews, at, result.layout.previews, to)
+  }
+
+  claim if succeeds and result.is_afresh { result.layout == arrange(now_open, @area, @options) }
+  claim if @previews.all(each => each.window.id != window.id or each.window == window) {
+    succeeds and not result.is_afresh and result.layout == self
+  }
+
+  // It's only refused if a new overview would be too.
+  claim if fails {
+    (fails :no_room) and not can_fit(now_open, @area, @options, 1)
+  }
+
   at = @position(window.id) else return Update { layout: self, is_afresh: false }
   if @previews[at].window == window { return Update { layout: self, is_afresh: false } }
   var windows = @windows()
@@ -181,12 +224,61 @@ pub fn Layout.with_changed(self, window: Window) -> Update fails Problem {
   target = Target { x: was.x + was.width / 2, y: was.y + was.height / 2 }
   others = lift_out(@previews, at)
   spots = [spot_for_change(@previews, at, window)]
+  prove windows == now_open
+  proof lifting_hides_nothing(@previews, at, others, window, @gap)
   @settle(Arrival { window, others, spots, target, area: @area, options: @options }, windows)
+}
+
+// Whether this is `before` with a preview of the window among the others. Either the scale holds
+// and they only slide a little, or it falls, but not to under four fifths of the best length.
+spec fn Layout.is_steady(
+  self,
+  before: Layout,
+  others: [Preview],
+  window: Window,
+  now_open: [Window],
+) -> Bool {
+  @area == before.area
+    and @options == before.options
+    and @scaling.is_at_most(before.scaling)
+    and any to in 0..@previews.size {
+      is_insertion(others, window, @previews, to)
+        and if @scaling == before.scaling {
+          only_slides(others, @previews, to, @gap)
+        } else {
+          reaches_floor(@previews, now_open, @area, @options)
+        }
+    }
 }
 
 // `windows` are all that are now open.
 fn Layout.settle(self, arrival: Arrival, windows: [Window]) -> Update fails Problem {
+  proved require arrival.area == @area and arrival.options == @options
+  proved require arrival.is_among(arrival.others, @scaling)
+  proved require is_new_among(arrival.others, arrival.window)
+  proved require has_distinct_ids(windows) and not windows.is_empty()
+  claim if succeeds and not result.is_afresh {
+    result.layout.is_steady(self, arrival.others, arrival.window, windows)
+      and any spot in arrival.spots {
+        spot.is_taken(arrival.others, arrival.window, result.layout.previews)
+      }
+  }
+
+  claim if succeeds and result.is_afresh { result.layout == arrange(windows, @area, @options) }
+  claim if fails {
+    (fails :no_room) and not can_fit(windows, @area, @options, 1)
+  }
+
   Settled { previews, scaling } = arrival.settle(@scaling, windows) else return @afresh(windows)
+  prove every spot in arrival.spots {
+    if spot.is_taken(arrival.others, arrival.window, previews) {
+      has_distinct_ids(previews.map(each => each.window))
+        and is_insertion(arrival.others, arrival.window, previews, spot.at)
+    }
+  } by {
+    taking_inserts(spot, arrival.others, arrival.window, previews)
+  }
+
   Update { layout: Layout { ..self, previews, scaling }, is_afresh: false }
 }
 
@@ -197,6 +289,7 @@ fn Layout.afresh(self, windows: [Window]) -> Update fails Problem {
 fn Layout.windows(self) -> List<Window> { @previews.map(preview => preview.window) }
 
 fn Layout.position(self, id: Int) -> Size? {
+  claim if result is some(at) { at < @previews.size }
   claim every at, preview in @previews { (result == at) == (preview.window.id == id) }
 
   try @previews.find_where(preview => preview.window.id == id)

@@ -1,7 +1,8 @@
 // The gentle rearrangement after a window is closed.
 import ./geometry { Length, Rect }
+import ./input { Options }
 import ./preview { Preview }
-import ./rules { is_gentle_removal, is_in_reading_order, is_inside }
+import ./rules { is_captioned, is_gentle_removal, is_in_reading_order, is_inside, skips_no_row }
 
 // Removes one preview. The rest of its row slides in from both sides, to meet in the middle of the
 // hole. If it had the row to itself, the rows above and below do that.
@@ -10,6 +11,13 @@ pub fn close_up(previews: [Preview], at: Size, gap: Length) -> List<Preview> {
   proved require is_in_reading_order(previews, gap)
   claim is_gentle_removal(previews, at, result, gap)
   claim is_in_reading_order(result, gap)
+  claim if skips_no_row(previews) { skips_no_row(result) }
+  claim every options: Options {
+    if previews.all(preview => is_captioned(preview, options)) {
+      result.all(preview => is_captioned(preview, options))
+    }
+  }
+
   claim every area: Rect {
     if previews.all(preview => is_inside(preview.bounds, area)) {
       result.all(preview => is_inside(preview.bounds, area))

@@ -9,7 +9,9 @@ import ./geometry { Coordinate, Extent, Length, Rect, doubled_center_x }
 import ./homes { Homes }
 import ./input { Window }
 import ./preview { Preview, preview_at }
-import ./rules { is_captioned, is_centered_left_of, is_in_reading_order, is_inside }
+import ./rules {
+  is_captioned, is_centered_left_of, is_in_reading_order, is_inside, row_count, skips_no_row,
+}
 import ./size_rules { Scale, is_to_scale, long_side_of, longest_preview, longest_window }
 import ./spread { Item, Offset, spread }
 import ./tile { Sizer, Tile, TileHeight, Zoom }
@@ -61,6 +63,7 @@ pub fn Stage.lay_out(self, windows: [Window], breaks: [Size]) -> List<Preview>? 
   claim if result is some(previews) {
     is_permutation(previews.map(preview => preview.window), windows)
       and is_in_reading_order(previews, @gap)
+      and skips_no_row(previews)
       and every preview in previews { is_inside(preview.bounds, @area) }
       and every preview in previews { is_captioned(preview, @sizer.options) }
   }
@@ -194,13 +197,14 @@ fn Stage.place(self, rows: [Row], scale: ProofOnly<Scale>) -> List<Preview> {
   proved require every row in rows { row.is_sized(scale) and not row.tiles.is_empty() }
   claim scale.covers(result) and every preview in result { is_captioned(preview, scale.options) }
   claim result.map(preview => preview.window) == rows.flat_map(row => row.windows())
-  claim is_in_reading_order(result, @gap)
+  claim is_in_reading_order(result, @gap) and skips_no_row(result)
   claim every preview in result { is_inside(preview.bounds, @area) }
 
   items = rows.map(row => Item { length: row.height, wanted_start: @wanted_top(row) - @area.y })
   tops = spread(items, @area.height, @gap)
   var previews = List<Preview>()
   for at, row in rows {
+    invariant skips_no_row(previews) and row_count(previews, previews.size) == at
     invariant every preview in previews {
       is_inside(preview.bounds, @area)
         and is_captioned(preview, scale.options)

@@ -77,6 +77,23 @@ pub spec fn is_in_reading_order(previews: [Preview], gap: Int) -> Bool {
   }
 }
 
+// Whether previews in reading order have rows that are numbered from 0, with none skipped.
+pub spec fn skips_no_row(previews: [Preview]) -> Bool {
+  every i, preview in previews { preview.row <= row_count(previews, i) }
+}
+
+// How many rows the first few previews take up.
+pub spec fn row_count(previews: [Preview], count: Int) -> Int {
+  if 0 < count <= previews.size { previews[count - 1].row + 1 } else { 0 }
+}
+
+// Whether the previews are in rows, a gap apart and inside the area.
+pub spec fn is_laid_out(previews: [Preview], area: Rect, gap: Int) -> Bool {
+  is_in_reading_order(previews, gap)
+    and skips_no_row(previews)
+    and every preview in previews { is_inside(preview.bounds, area) }
+}
+
 pub spec fn has_distinct_ids(windows: [Window]) -> Bool {
   every j in 0..windows.size {
     every i in 0..j { windows[i].id != windows[j].id }
@@ -156,7 +173,7 @@ spec fn is_gentle_move(
     and is_slide(was.caption, now.caption, across, down)
 }
 
-spec fn is_slide(was: Rect, now: Rect, max_across: Int, max_down: Int) -> Bool {
+pub spec fn is_slide(was: Rect, now: Rect, max_across: Int, max_down: Int) -> Bool {
   now.width == was.width
     and now.height == was.height
     and -max_across <= now.x - was.x <= max_across

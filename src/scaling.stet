@@ -1,15 +1,61 @@
 // An overview's scale, which it keeps as windows come and go.
-import ./geometry { Length }
+import ./geometry { Length, Rect }
 import ./input { Options, Window }
 import ./preview { Preview }
+import ./size_rules { Scale, is_to_scale, long_side_of, longest_preview }
 import ./tile { Sizer, Tile, Zoom }
 
 // A side of `life_size` is drawn `zoom` long, whether or not any window still has such a side.
 // `stop` stands in for the recognizable size, and is less if crowding has forced it down.
 pub data Scaling { life_size: Zoom, zoom: Zoom, stop: Length }
 
+pub spec fn Scaling.scale(self, options: Options) -> Scale {
+  Scale {
+    life: @life_size,
+    length: @zoom,
+    options: Options { ..options, recognizable_size: @stop },
+  }
+}
+
+// Whether no window is drawn larger than at the other scale.
+pub spec fn Scaling.is_at_most(self, other: Scaling) -> Bool {
+  other.zoom >= other.life_size
+    or (@zoom * other.life_size <= other.zoom * @life_size
+      and min(@stop, @zoom) <= min(other.stop, other.zoom))
+}
+
+pub proof fn nothing_grows(lower: Scaling, higher: Scaling, options: Options, real: Rect) {
+  spec (small, large) = (lower.scale(options), higher.scale(options))
+
+  require lower.is_at_most(higher)
+
+  claim small.side(real.width, real) <= large.side(real.width, real)
+  claim small.side(real.height, real) <= large.side(real.height, real)
+
+  long = long_side_of(real)
+  if higher.zoom >= higher.life_size {
+    prove large.long_side(real) == long
+  } else {
+    share_grows(long, lower.zoom, lower.life_size, higher.zoom, higher.life_size)
+  }
+
+  prove small.long_side(real) <= large.long_side(real)
+}
+
+proof fn share_grows(long: Length, a: Zoom, of_a: Zoom, b: Zoom, of_b: Zoom) {
+  require a * of_b <= b * of_a
+  claim long * a / of_a <= long * b / of_b
+
+  share = long * a / of_a
+  prove share * of_a * of_b <= long * a * of_b
+  prove long * a * of_b <= long * b * of_a
+  prove share * of_b <= long * b
+}
+
 // The scale of a new overview.
 pub fn Scaling.new(windows: [Window], previews: [Preview], options: Options) -> Scaling {
+  claim if is_to_scale(previews, windows, options) { result.scale(options).covers(previews) }
+
   Scaling {
     life_size: Sizer(windows, options).life_size,
     zoom: zoom_of(previews),
@@ -18,6 +64,8 @@ pub fn Scaling.new(windows: [Window], previews: [Preview], options: Options) -> 
 }
 
 fn zoom_of(previews: [Preview]) -> Zoom {
+  claim result == max(1, longest_preview(previews))
+
   var zoom: Zoom = 1
   for preview in previews { zoom = max(zoom, preview.frame.extent().long_side()) }
 
@@ -25,6 +73,8 @@ fn zoom_of(previews: [Preview]) -> Zoom {
 }
 
 pub fn Scaling.tile(self, window: Window, options: Options) -> Tile {
+  claim result.window == window and result.is_sized(@scale(options))
+
   @sizer(options).tile(window, @zoom)
 }
 
@@ -36,6 +86,8 @@ pub fn Scaling.length_of(self, real: Zoom, options: Options) -> Zoom {
 // The scale at which a window that's `longest` has a preview of this length. If that preview had
 // stopped at the recognizable size, the factor may already be low enough, and it never rises.
 pub fn Scaling.lowered(self, longest: Zoom, length: Zoom) -> Scaling {
+  claim result.is_at_most(self)
+
   // A short zoom is only a sign of crowding if something was shrunk to it.
   stop = min(length, if @zoom < @life_size { min(@stop, @zoom) } else { @stop })
   if length * @life_size > @zoom * longest { return Scaling { ..self, stop } }

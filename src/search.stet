@@ -10,7 +10,9 @@ import ./order { Anchors, top_to_bottom }
 import ./order_rules { is_top_to_bottom, only_one_order }
 import ./preview { Preview }
 import ./rows { Stage, smaller_zoom_can_fit, smaller_zoom_fits }
-import ./rules { fit_in_one_row, has_distinct_ids, is_captioned, is_in_reading_order, is_inside }
+import ./rules {
+  fit_in_one_row, has_distinct_ids, is_captioned, is_in_reading_order, is_inside, skips_no_row,
+}
 import ./score { score }
 import ./size_rules {
   can_fit, is_to_scale, long_side_of, longest_preview, longest_window, reaches_floor,
@@ -52,12 +54,19 @@ pub fn best_previews(windows: [Window], area: Rect, options: Options) -> List<Pr
 // Whether the longest preview is at least four fifths of the best length, or there's no such
 // length.
 pub fn meets_floor(previews: [Preview], windows: [Window], area: Rect, options: Options) -> Bool {
+  proved require has_distinct_ids(windows) and not windows.is_empty()
+  claim if result { reaches_floor(previews, windows, area, options) }
+
+  stage = stage_for(windows, area, options)
   ordered = top_to_bottom(windows, Anchors(windows))
-  best = tightest_rows(stage_for(windows, area, options), ordered) else return true
+  proof stage_is_faithful(stage, ordered, windows, area, options)
+  best = tightest_rows(stage, ordered) else return true
   reaches(previews, floor_under(best))
 }
 
 fn stage_for(windows: [Window], area: Rect, options: Options) -> Stage {
+  require not windows.is_empty()
+
   Stage { area, gap: options.gap, sizer: Sizer(windows, options), homes: Homes(windows, area) }
 }
 
@@ -166,6 +175,7 @@ spec fn is_overview_of(
 ) -> Bool {
   is_permutation(previews.map(preview => preview.window), windows)
     and is_in_reading_order(previews, options.gap)
+    and skips_no_row(previews)
     and is_to_scale(previews, windows, options)
     and every preview in previews {
       is_inside(preview.bounds, area) and is_captioned(preview, options)
