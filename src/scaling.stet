@@ -47,6 +47,8 @@ proof fn share_grows(long: Length, a: Zoom, of_a: Zoom, b: Zoom, of_b: Zoom) {
   claim long * a / of_a <= long * b / of_b
 
   share = long * a / of_a
+
+  // Multiply by both divisors, swap the smaller factor for the larger, and cancel one divisor.
   prove share * of_a * of_b <= long * a * of_b
   prove long * a * of_b <= long * b * of_a
   prove share * of_b <= long * b

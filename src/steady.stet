@@ -93,7 +93,6 @@ fn Arrival.shrunk(self, scaling: ProofOnly<Scaling>, lower: Scaling) -> List<Pre
     @others[edges[row]..edges[row + 1]].map(each => doubled_center_y(each.bounds)).max() else never
   })
 
-  prove every preview in @others { preview.row < centers.size }
   @others.map(preview => {
     is_high = doubled_center_y(preview.bounds) < centers[preview.row]
     shrunk_around_center(preview, scaling, lower, @options, is_high)

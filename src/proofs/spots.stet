@@ -115,17 +115,6 @@ pub proof fn lifting_hides_nothing(
         }
     }
   }
-
-  rest = previews.without(at)
-  prove every j, other in others {
-    other.window == rest[j].window
-      and other.frame == rest[j].frame
-      and other.caption == rest[j].caption
-  }
-
-  prove every j, other in others {
-    every i in 0..j { (others[i].row == other.row) == (rest[i].row == rest[j].row) }
-  }
 }
 
 // Whether the spot is in the row that the preview at `at` is lifted out of, and suits the window.
