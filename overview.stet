@@ -62,6 +62,7 @@ pub type Layout {
   claim is_in_reading_order(@previews, @gap)
   // Nothing is drawn outside the area.
   claim every preview in @previews { is_inside(preview.bounds, @area) }
+  // Rows are numbered from 0, with none skipped.
   claim skips_no_row(@previews)
   // Every caption has its room, and every preview is drawn at the overview's scale.
   claim @gap == @options.gap and every preview in @previews { is_captioned(preview, @options) }

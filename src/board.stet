@@ -3,10 +3,9 @@ part proofs/board
 
 import ./geometry { Length, Rect, doubled_center_y }
 import ./homes { Home }
-import ./input { Options, share_a_group }
+import ./input { share_a_group }
 import ./preview { Preview, preview_at }
-import ./rules { is_captioned, is_laid_out, row_count }
-import ./size_rules { Scale }
+import ./rules { is_laid_out, row_count }
 import ./spots { Spot, row_edges }
 import ./steady_rules { only_slides }
 import ./tile { Tile }
@@ -62,8 +61,8 @@ pub fn Board.has_room(self, tile: Tile, spots: [Spot], target: Target) -> Bool {
   spots.any(spot => @fit(tile, spot, target) is not none)
 }
 
-// Returns all of the previews, with the tile's at the best of these spots, or none if it fits at
-// none of them.
+// Returns all of the previews, with the tile's at the best of these spots, or the first of those
+// that tie. Returns none if it fits at none of them.
 pub fn Board.place(self, tile: Tile, spots: [Spot], target: Target) -> List<Preview>? {
   proved require every spot in spots { spot.suits(@previews, tile.window) }
   claim if result is some(after) {

@@ -2,10 +2,10 @@
 part proofs/spots
 
 import ./closing { is_alone }
-import ./geometry { Length, Rect, doubled_center_x }
+import ./geometry { Length, doubled_center_x }
 import ./input { Window }
 import ./preview { Preview }
-import ./rules { has_distinct_ids, is_centered_left_of, is_laid_out, row_count, skips_no_row }
+import ./rules { has_distinct_ids, is_centered_left_of, row_count, skips_no_row }
 import ./steady_rules { is_insertion, is_no_larger, only_slides }
 
 // The preview goes before the one at `at`, in a row with those from `start` to `end`. If there are

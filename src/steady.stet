@@ -13,7 +13,7 @@ import ./search { meets_floor }
 import ./size_rules { reaches_floor }
 import ./spots { Spot, row_edges }
 import ./steady_rules { is_no_larger, only_slides }
-import ./tile { Sizer, Tile }
+import ./tile { Sizer }
 
 // A window that needs a preview at one of these spots among the others.
 pub data Arrival {
@@ -45,7 +45,7 @@ pub fn Arrival.settle(self, scaling: Scaling, windows: [Window]) -> Settled? {
 
   if @place(@others, scaling) is some(previews) { return Settled { previews, scaling } }
   lower = @highest_below(scaling, windows)
-  if lower == scaling { return none }
+  if lower == scaling { return none }  // The scale was already the lowest.
   previews = try @place(@shrunk(proof_only(scaling), lower), lower)
   if not meets_floor(previews, windows, @area, @options) { return none }
   Settled { previews, scaling: lower }
