@@ -1,8 +1,6 @@
 import overview { Layout, Options, Rect, arrange }
 import random
-import ./helpers {
-  Count, center_x, center_y, desktop, expect_rules, grouped_desktop, numbered, screen,
-}
+import ./helpers { Count, desktop, expect_rules, grouped_desktop, numbered, screen, travel }
 
 // Squares of 100 pixels, 10 apart, in a grid that they fill.
 fn grid(columns: Size, rows: Size) -> Layout {
@@ -38,16 +36,6 @@ test "the rules hold as every window is closed in turn" (seed: u32, count: Count
     layout = layout.without(closed.id)
     expect_rules(layout, windows, screen)
   }
-}
-
-fn travel(before: Layout, after: Layout) -> F64 {
-  var total = 0.0
-  for now in after.previews {
-    was = before.preview(now.window.id)?.frame else panic("no window is new")
-    total += (center_x(now.frame) - center_x(was)).hypot(center_y(now.frame) - center_y(was))
-  }
-
-  total
 }
 
 test "on average, closing moves the previews less than half as far as arranging again" {

@@ -106,3 +106,14 @@ pub fn expect_rules(layout: Layout, windows: [Window], area: Rect, options: Opti
     }
   }
 }
+
+// How far the previews' centers move in all, apart from a newcomer's.
+pub fn travel(before: Layout, after: Layout) -> F64 {
+  var total = 0.0
+  for now in after.previews {
+    was = before.preview(now.window.id)?.frame else continue
+    total += (center_x(now.frame) - center_x(was)).hypot(center_y(now.frame) - center_y(was))
+  }
+
+  total
+}

@@ -1,6 +1,7 @@
 import overview { Extent, Layout, Rect, Window, arrange }
 import ./helpers {
-  arranged, corner_windows, frames_by_id, gap_of_20, ids_by_row, not_afresh, numbered, small_screen,
+  arranged, corner_windows, desktop, frames_by_id, gap_of_20, ids_by_row, not_afresh, numbered,
+  screen, small_screen, travel,
 }
 
 // Its id follows those of the corners.
@@ -105,4 +106,26 @@ test "a newcomer is let in where it fits, even if a new overview would be refuse
   layout = arrange(windows[..3] + [lowest], area).without(3)
   expect arrange(windows, area) fails :no_room
   expect ids_by_row(not_afresh(layout.with_opened(windows[3]))) == [[0, 1], [2, 3]]
+}
+
+test "on average, opening moves the previews less than half as far as arranging again" {
+  var gentle = 0.0, fresh = 0.0
+  for seed in 0..64 {
+    windows = desktop(u32(seed), 6 + seed % 16)
+    layout = arrange(windows[1..], screen)
+    gentle += travel(layout, layout.with_opened(windows[0]).layout)
+    fresh += travel(layout, arrange(windows, screen))
+  }
+
+  expect gentle < fresh / 2.0
+}
+
+test "a tie goes to a row that's already there, and then to the higher one" {
+  expect ids_by_row(opened(arranged(corner_windows), Rect(350, 200, 300, 200)))
+    == [[0, 4, 1], [2, 3]]
+
+  // At 135, it's 85 pixels from its place in the top row, and from one between the rows.
+  y = each(135, 136)
+  expect opened(arranged(corner_windows), Rect(450, y, 100, 100)).preview(4)?.frame
+    == Rect(450, if y == 135 { 50 } else { 220 }, 100, 100)
 }
