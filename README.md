@@ -25,8 +25,19 @@ fn main() {
   for preview in layout.previews {
     Console.print("slide {preview.window.id} to {preview.frame}")
   }
+
+  // A dialog opens, and is then resized. If either call fails, `layout` is still good.
+  dialog = Window { id: 4, frame: Rect(600, 300, 500, 300), group: 7 }
+  layout = layout.with_opened(dialog).layout
+  update = layout.with_changed(Window { ..dialog, frame: Rect(600, 300, 700, 400) })
+  if update.is_afresh { Console.print("any preview may have gone anywhere") }
+  for preview in update.layout.previews {
+    Console.print("move {preview.window.id} to {preview.frame}")
+  }
 }
 ```
+
+For a minimized window, pass the rectangle that it would be restored to. Some systems park such a window far off the screen, and that would pull the other previews aside.
 
 | Call | What it returns |
 |-|-|
@@ -35,6 +46,8 @@ fn main() {
 | `layout.preview(id)` | One window's preview, or none. |
 | `layout.neighbor(id, direction)` | The id to the `:left` or `:right` in the same row, or of the nearest center one row `:up` or `:down`, where a tie goes to the left. It's none at an edge. |
 | `layout.without(id)` | The layout after that window is closed. The rest of its row slides over the hole, or the other rows do if it was alone. Nothing grows, so call `arrange` again when the person has finished closing windows. |
+| `layout.with_opened(window)` | An `Update`, which has the `layout` after that window opens, and says whether it `is_afresh`. The window joins a row or starts one. It fails with `:duplicate_id(id)`, or with `:no_room` if it has to arrange afresh and that's refused. |
+| `layout.with_changed(window)` | The same, after the window with that id gets a new rectangle, caption or group. It stays in its row. An unknown id changes nothing. |
 
 | Option | Default | Meaning |
 |-|-|-|
@@ -47,17 +60,21 @@ The package deals the windows into rows from top to bottom, with a group's membe
 
 That mix has a floor. Of all the ways to cut that order into rows, take the one that allows the largest previews, counting captions, gaps and the recognizable size. The longest side of any preview there is the *best length*. In a new overview, **the longest side of any preview is at least four fifths of the best length**, even if a group has to take several rows for it.
 
-A hundred windows take about a millisecond, and 100,000 about two seconds (bench/main.stet). `preview`, `neighbor` and `without` each go through the previews, so to visit them all, loop over `layout.previews`.
+An opening or a change keeps the overview steady. The window is drawn at the overview's *scale*: the factor that the others were shrunk by, and the size at which small ones stop. The others slide as little as they can to make room. A newcomer prefers a row with a member of its group, then the place that moves the others least, and then the one nearest its window. If sliding isn't enough, the scale falls for all previews, as little as will do. The answer is only a new overview if that would take the longest preview under four fifths of the best length, if nothing fits, or if the overview was empty.
 
-The demo draws a desktop, its overview and a close: `stet build demo/main.stet -o tmp/demo && tmp/demo > tmp/demo.svg`.
+Arranging a hundred windows takes about a millisecond, and 100,000 about two seconds (bench/main.stet). An opening or a change usually takes a fraction of that, and up to about twice as long if it arranges afresh. `preview`, `neighbor` and `without` each go through the previews, so to visit them all, loop over `layout.previews`.
+
+The demo draws a desktop, its overview, a close, an opening and a change: `stet build demo/main.stet -o tmp/demo && tmp/demo > tmp/demo.svg`.
 
 ## What's proved
-For every layout that's returned, by `arrange` or after any number of closes:
+For every layout that's returned, by `arrange` or after any mix of openings, changes and closes:
 - Every open window has exactly one preview.
 - A preview is never larger than life, and keeps its proportions: its shorter side is rounded to the nearest pixel, or up to 1.
 - A caption is centered below its preview, to within half a pixel. It has the size that was asked for, or the width that `trim_captions_to` gives it.
 - No preview or caption overlaps another, and all are inside the area.
 - Within a row, previews are in the left-to-right order of their windows' centers.
+- Rows are numbered from 0, with none skipped.
+- A caption that has any height is `caption_gap` below its preview.
 - A close changes no other preview's or caption's size, order or companions in a row, and moves none by more than half of the hole, rounded up. Other rows only move if a row is emptied.
 - A neighbor lies in the direction asked for, and skips no preview in the row and no row. There is one whenever the row goes on that way, or for up and down, whenever there's another row. Up and down choose the nearest center, and the left one of two.
 - The arrow keys reach every preview from any other (proved.stet).
@@ -66,9 +83,16 @@ For `arrange`:
 - It reports a duplicate id exactly when there is one, and the id is one that two windows share. Otherwise it fails with `:no_room` exactly when no cut of the top-to-bottom order into rows fits, even with a pixel for each preview. So it never refuses windows that would fit in one row.
 - The longest preview is at least four fifths of the best length.
 - Every other preview's size follows from the longest one's: all shrink by one factor, except that a small one stops at the recognizable size.
-- A caption that has any height is `caption_gap` below its preview.
 
-The claims define the order, the sizes and what fits in src/order_rules.stet, src/size_rules.stet and src/cut_rules.stet. The proofs take those definitions on trust, so the floor and the refusals are also tested against a separate, plain model (tests/model.tests).
+For an opening or a change:
+- If it says that it arranged afresh, the layout is exactly what `arrange` gives for the windows now open. Opening into an empty overview always does.
+- Otherwise the other previews keep their order and their companions in a row, none is larger, and a changed window stays in its row. Every preview is drawn at one scale, which never rises, and which a close doesn't alter.
+- If that scale holds, the others keep their sizes. Only the window's row moves sideways, by at most its width plus the gap, and nothing else moves up or down by more than its height plus the gap. Both count its caption.
+- If the scale falls, the longest preview is at least four fifths of the best length. The code checks that on every such call, and arranges afresh if it isn't.
+- Opening reports a duplicate exactly when the id is already there. Neither call fails with `:no_room` unless `arrange` would.
+- Changing an unknown id, or a window to what it is, returns the same layout.
+
+The claims define the order, the sizes and what fits in src/order_rules.stet, src/size_rules.stet and src/cut_rules.stet, and a steady overview in src/steady_rules.stet. The proofs take those definitions on trust, so the floor and the refusals are also tested against a separate, plain model (tests/model.tests).
 
 Every call ends, and none panics, given enough memory. Building a value is the exception: sizes can't be negative, and a rectangle's edges have to fit in 32 bits. That's checked at run time as you build a `Rect`, an `Extent` or `Options`, which panics if it's false, so give numbers from outside to `Rect.of(x, y, width, height)` or `Length.of(n)`, which return none instead.
 
@@ -76,7 +100,9 @@ Every call ends, and none panics, given enough memory. Building a value is the e
 - Which of the layouts that reach the floor is chosen: that it fills the screen, stays near the windows' places and keeps groups together.
 - That windows which are already apart, in centered rows, stay where they are.
 - That when the floor rules out the best mix, every group stays in one row if that can reach the floor.
-- That the rows that are returned follow the top-to-bottom order, and that the order in which windows are passed doesn't matter.
-- That rows are numbered from 0 with none skipped, and that `bounds` is no larger than it has to be.
-- That previews do slide over the hole after a close, and that each keeps its caption gap.
-- The speed. test/large.stet and test/growth.stet only catch a great slowdown.
+- That a new overview's rows follow the top-to-bottom order, and that the order in which windows are passed doesn't matter.
+- That `bounds` is no larger than it has to be, and that previews are centered in the height of their row.
+- That previews do slide over the hole after a close.
+- That an opening or a change finds room wherever there is some. So it's only tested that the scale falls no more than it must, and that nothing else arranges afresh.
+- Which place it takes, that the others move as little as they can, and that previews stay near where they were when the scale falls. These are compared with a plain model that tries every place (tests/steady_model.tests), though the least move is only compared while the scale holds.
+- The speed. test/large.stet, test/growth.stet and test/steady.stet only catch a great slowdown.

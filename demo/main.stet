@@ -1,6 +1,7 @@
-// Prints an SVG picture of a desktop, its overview, and that overview after a window is closed.
+// Prints an SVG picture of a desktop, its overview, and that overview as windows close, open and
+// change.
 import markup
-import overview { Extent, Layout, Options, Rect, Window, arrange }
+import overview { Extent, Layout, Options, Rect, Update, Window, arrange }
 
 // What a shell already knows about its windows. Each one's id is its position in `desktop`.
 data OpenWindow { title: Str, app: App, frame: Rect }
@@ -19,13 +20,18 @@ const desktop = [
   OpenWindow { title: "Build", app: :terminal, frame: Rect(100, 520, 720, 480) },
   OpenWindow { title: "Logs", app: :terminal, frame: Rect(420, 580, 720, 480) },
   OpenWindow { title: "Timer", app: :clock, frame: Rect(1680, 60, 180, 120) },
+  OpenWindow { title: "Save draft?", app: :mail, frame: Rect(1150, 560, 460, 260) },
 ]
 
+fn window_of(id: Size) -> Window {
+  OpenWindow { title, app, frame } = desktop[id]
+  Window { id, frame, caption: Extent(20 * title.char_count(), 40), group: Int(app) }
+}
+
 fn main() {
-  windows = List.filled_by(desktop.size, id => {
-    OpenWindow { title, app, frame } = desktop[id]
-    Window { id, frame, caption: Extent(20 * title.char_count(), 40), group: Int(app) }
-  })
+  // The last one is a dialog, which only opens once the overview is up.
+  dialog = desktop.size - 1
+  windows = List.filled_by(dialog, id => window_of(id))
 
   // The area is the screen, less a margin.
   layout = arrange(windows, Rect(40, 40, 1840, 1000), Options { trim_captions_to: 240 })
@@ -33,17 +39,31 @@ fn main() {
   // Choose where the selection goes before its window is gone.
   selected = 4
   next = layout.neighbor(selected, :right) else layout.neighbor(selected, :left)
+  closed = layout.without(selected)
+  opened = closed.with_opened(window_of(dialog))
+  resized = Window { ..window_of(3), frame: Rect(100, 520, 1100, 480) }
+  changed = opened.layout.with_changed(resized)
   panels = [
-    panel(0, "The desktop", desktop.map(open => box(open.frame, open.app, false))),
+    panel(0, "The desktop", desktop[..dialog].map(open => box(open.frame, open.app, false))),
     panel(1, "Its overview", draw(layout, selected)),
-    panel(2, "After {desktop[selected].title} is closed", draw(layout.without(selected), next)),
+    panel(2, "After {desktop[selected].title} is closed", draw(closed, next)),
+    panel(3, "After a dialog opens{afresh_note(opened)}", draw(opened.layout, next)),
+    panel(
+      4,
+      "After {desktop[resized.id].title} is widened{afresh_note(changed)}",
+      draw(changed.layout, next),
+    ),
   ]
 
   picture: Html = """
-    <svg xmlns="http://www.w3.org/2000/svg" viewBox="0 0 1920 3600" width="640" font-family="monospace">{panels[..]}</svg>
+    <svg xmlns="http://www.w3.org/2000/svg" viewBox="0 0 1920 6000" width="640" font-family="monospace">{panels[..]}</svg>
     """
 
   Console.print(picture.text())
+}
+
+fn afresh_note(update: Update) -> Str {
+  if update.is_afresh { ", arranged afresh" } else { "" }
 }
 
 fn draw(layout: Layout, selected: Int?) -> List<Html> {
