@@ -104,8 +104,14 @@ test "a newcomer is let in where it fits, even if a new overview would be refuse
   area = Rect(0, 0, 1000, 100)
   lowest = Window { ..windows[3], frame: Rect(600, 80, 400, 400) }
   layout = arrange(windows[..3] + [lowest], area).without(3)
-  expect arrange(windows, area) fails :no_room
-  expect ids_by_row(not_afresh(layout.with_opened(windows[3]))) == [[0, 1], [2, 3]]
+
+  // With the taller caption, the scale has to fall, and there's no best length to hold it to.
+  (caption_height, length) = each((20, 12), (24, 10))
+  newcomer = Window { ..windows[3], caption: Extent(700, caption_height) }
+  expect arrange(windows[..3] + [newcomer], area) fails :no_room
+  after = not_afresh(layout.with_opened(newcomer))
+  expect ids_by_row(after) == [[0, 1], [2, 3]]
+  expect frames_by_id(after).all(frame => frame.extent() == Extent(length, length))
 }
 
 test "on average, opening moves the previews less than half as far as arranging again" {
