@@ -1,8 +1,8 @@
 # Notes
 
 ## Open questions
-- **Does "moves the others least" mean the least in total?** It's taken to: the pixels that each other preview slides, across and up or down, are added up. So one preview may slide 100 pixels where two could have slid 50 each, if that leaves the window nearer its place. The alternative is to keep the longest single move short, which disturbs more previews.
-- **Should a tall window stay centered in its row, even if the row has to move for it?** It does, as in a new overview, and as in the ticket's first case. So if a row is at the top of the area, and one of its windows becomes 40 pixels taller than the rest, they move down by 20. The alternative is to leave them still, and let the row be uneven.
+- **What should an enlarged preview do when it can't have all that was asked for?** The ticket sets no limit, but growing on the spot can break rules 2 to 5, and those come first. So it slides away from the area's edge and from other previews and captions, and stops growing when it's hemmed in or at life size. A preview that's already at life size doesn't swell at all. The alternative is to exempt it from those rules, and draw it over the others.
+- **Should it jump to get around a corner?** It doesn't, since it's animated. If another preview or caption is diagonally in its way, it slides along the side of it that it meets, and never goes around the other side. So it can stop sooner, or be further off center, than a jump would allow.
 
 ## Rules that must always hold
 1. Every window that I have open gets exactly one preview.
@@ -19,6 +19,9 @@
 12. Unless I'm told that it was arranged afresh, an opening or a change leaves the other previews in their order, with their companions in a row, and none larger.
 13. An opening or a change never lowers the scale so far that the longest preview is under four fifths of the best length.
 14. Rules 1 to 5, 7 and 10 hold after any mix of openings, changes and closes.
+15. An enlarged preview covers all of the ordinary one, and keeps rules 2 to 5 and 10 among the other, ordinary previews.
+16. Asking for more pixels never gives me a smaller preview.
+17. Asking for an enlarged preview changes nothing in the overview.
 
 ## Other rules that a user would notice
 - In a new overview, among windows without a group, one whose center is higher is never put in a lower row. A group counts as being at the mean of its members' centers. `:no_room` means that no rows in that order fit, even if a shuffled order would.
@@ -37,6 +40,11 @@
 - An overview has a scale: the factor that its windows were shrunk by, and the size at which small ones stop. A window that's opened or changed is drawn at it. A close doesn't alter it, and it only rises by arranging afresh.
 - If there's no room even by sliding the others, the scale falls as little as will do, in steps of a pixel of the longest preview. Each preview shrinks about its center, and then slides if it must. Small windows only go under the size where they stopped if the longest preview does too.
 - A newcomer joins any row, after any window with the same center, or starts a row. Of the places that allow the largest scale, it prefers a row with a member of its group, then the least move of the others, and then the nearest to its place. The last ties go to a row that's already there, and then to the higher one.
+- The least move of the others is the least in total: the pixels that each slides, across and up or down, are added up.
+- A window that's opened or changed is centered in the height of its row, even if the row has to move for it.
 - A changed window stays in its row, where its new center decides its place, and on a tie it stays put. The others move as little as they can, and then its preview's center does. Changing a window to what it is, or changing an unknown id, does nothing.
 - While the scale holds, only the window's own row moves sideways, by at most its new width plus the gap. No other preview moves up or down by more than its new height plus the gap. Both count its caption.
 - An opening or a change arranges afresh only if the overview is empty, if nothing fits at any scale, or if a fall would break rule 13. It only fails for lack of room if that new overview is refused. Opening an id that's already there is a duplicate.
+- An enlarged preview may use any empty space, and not only the gap. It may touch another preview or caption, and its `bounds` may overlap another's. It never reaches past the near side of the next preview in its row.
+- Its caption only moves sideways as far as it must to stay centered, to within half a pixel. It never passes through another preview or caption on its way down. One with no width or height is in nothing's way, but stays inside the area.
+- Each preview is enlarged as if it were the only one, so two that are enlarged at once may overlap.
