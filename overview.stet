@@ -12,6 +12,7 @@ import ./src/closing { close_up }
 import ./src/geometry
 import ./src/homes { Homes }
 import ./src/input
+import ./src/leeway { Leeway }
 import ./src/neighbors
 import ./src/preview as placed
 import ./src/rules {
@@ -36,6 +37,9 @@ pub type Window = input.Window
 pub type Options = input.Options
 pub type Preview = placed.Preview
 pub type Direction = neighbors.Direction
+
+// A number of pixels to enlarge a preview by.
+pub type Growth = Int where it >= 0
 
 pub type Problem = duplicate_id(Int) | no_room
 
@@ -121,6 +125,13 @@ pub fn Layout.preview(self, id: Int) -> Preview? {
   claim if result is some(found) { found.window.id == id and @previews.has(found) }
 
   @previews[try @position(id)]
+}
+
+// Returns this window's preview with its longer side grown by that many pixels, around its center.
+// It slides to stay inside the area and off the others, and stops growing when it's hemmed in or at
+// life size.
+pub fn Layout.enlarged(self, id: Int, pixels: Growth) -> Preview? {
+  Leeway(@previews[try @position(id)], @area).enlarge(pixels)
 }
 
 // Returns the id that an arrow key leads to. Left and right stay in the row, and up and down go to

@@ -1,4 +1,4 @@
-import ./geometry { Coordinate, Rect }
+import ./geometry { Coordinate, Rect, doubled_center_x }
 import ./input { Window }
 import ./rules { doubled_distance, is_above, is_inside, is_miniature }
 import ./tile { Tile }
@@ -49,6 +49,17 @@ internal fn Preview.moved(self, across: Int, down: Int, row: Size) -> Preview {
     caption: shifted(@caption, across, down),
     bounds: shifted(@bounds, across, down),
   }
+}
+
+// The same preview in another frame. Its caption keeps its size and its distance below, and only
+// moves sideways as far as it must to stay centered.
+internal fn Preview.reframed(self, frame: Rect) -> Preview {
+  doubled_x = doubled_center_x(frame) - @caption.width
+  x = Int(@caption.x).clamp(doubled_x.floor_div(2), doubled_x.ceil_div(2))
+  caption = shifted(@caption, x - @caption.x, frame.bottom() - @frame.bottom())
+  (left, right) = (min(frame.x, caption.x), max(frame.right(), caption.right()))
+  bounds = Rect(left, frame.y, right - left, caption.bottom() - frame.y)
+  Preview { ..self, frame, caption, bounds }
 }
 
 fn shifted(rect: Rect, across: Int, down: Int) -> Rect {

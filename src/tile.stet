@@ -81,7 +81,7 @@ fn Sizer.caption(self, wanted: Extent, picture: Extent) -> Extent {
   Extent(min(wanted.width, max(limit, picture.width)), wanted.height)
 }
 
-fn shrink(real: Extent, long_side: Length) -> Extent {
+pub fn shrink(real: Extent, long_side: Length) -> Extent {
   require long_side <= real.long_side()
 
   if real.width >= real.height {
@@ -98,4 +98,20 @@ fn short_side(real_short: Length, real_long: Length, long_side: Length) -> Lengt
 
   if real_short == 0 { return 0 }
   max(1, (real_short * long_side + real_long / 2) / real_long)
+}
+
+// The greatest long side, up to life size, for which `shrink` gives at most this width and height.
+pub fn longest_within(real: Extent, width: Length, height: Length) -> Length {
+  if real.width >= real.height {
+    min(width, longest_for(real.height, real.width, height))
+  } else {
+    min(height, longest_for(real.width, real.height, width))
+  }
+}
+
+fn longest_for(real_short: Length, real_long: Length, short: Length) -> Length {
+  require min(1, real_short) <= short and real_short <= real_long
+
+  if short >= real_short { return real_long }
+  ((short + 1) * real_long - real_long / 2 - 1) / real_short
 }

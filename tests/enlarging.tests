@@ -1,0 +1,82 @@
+import overview { Extent, Layout, Options, Preview, Rect, Window, arrange }
+import ./helpers { arranged, corner_windows, not_afresh, numbered, small_screen }
+
+fn enlarged(layout: Layout, id: Int, pixels: Int) -> Preview {
+  layout.enlarged(id, pixels) else panic("it's open")
+}
+
+// Leaves window 0 at (255, 150, 490, 300).
+fn after_a_close() -> Layout {
+  arranged(numbered([Rect(0, 0, 1960, 1200), Rect(10, 0, 1960, 1200)])).without(1)
+}
+
+fn three_in_a_row(caption: Extent, trim_captions_to: Int? = none) -> Layout {
+  windows = List.filled_by(3, id => Window { id, frame: Rect(900 * id, 0, 900, 600), caption })
+  arrange(windows, small_screen, Options { gap: 20, trim_captions_to })
+}
+
+test "the longer side grows around the center, and an odd pixel goes right or down" {
+  layout = after_a_close()
+  expect layout.preview(0)?.frame == Rect(255, 150, 490, 300)
+  expect enlarged(layout, 0, 10).frame == Rect(250, 147, 500, 306)
+  expect enlarged(layout, 0, 49).frame == Rect(231, 135, 539, 330)
+  expect enlarged(layout, 0, 2).frame == Rect(254, 150, 492, 301)
+}
+
+test "no pixels give the ordinary preview, and a closed window has none" {
+  layout = after_a_close()
+  expect layout.enlarged(0, 0) == layout.preview(0)
+  expect layout.enlarged(1, each(0, 10)) is none
+}
+
+test "a newcomer spreads into the gap" {
+  layout =
+    not_afresh(after_a_close().with_opened(Window { id: 2, frame: Rect(1000, 400, 400, 800) }))
+  expect layout.preview(2)?.frame == Rect(765, 200, 100, 200)
+  expect enlarged(layout, 2, 20).frame == Rect(760, 190, 110, 220)
+}
+
+test "its caption stays centered below it" {
+  layout = three_in_a_row(Extent(100, 20))
+  expect layout.preview(1)?.caption == Rect(450, 413, 100, 20)
+  Preview { window, row, frame, caption, bounds } = enlarged(layout, 1, 12)
+  expect window.id == 1 and row == 0
+  expect frame == Rect(334, 190, 332, 221) and caption == Rect(450, 417, 100, 20)
+  expect bounds == Rect(334, 190, 332, 247)
+}
+
+test "a trimmed caption keeps its size" {
+  layout = three_in_a_row(Extent(900, 20), 200)
+  expect layout.preview(1)?.caption == Rect(340, 413, 320, 20)
+  Preview { frame, caption, .. } = enlarged(layout, 1, 12)
+  expect frame == Rect(334, 190, 332, 221) and caption == Rect(340, 417, 320, 20)
+}
+
+test "asking changes nothing" {
+  layout = three_in_a_row(Extent(100, 20))
+  first = layout.enlarged(1, 12)
+  expect layout.enlarged(1, 12) == first
+  expect layout.preview(1)?.frame == Rect(340, 194, 320, 213)
+  expect layout == three_in_a_row(Extent(100, 20))
+}
+
+test "at the edge of the area it grows inward" {
+  layout = three_in_a_row(Extent(100, 20))
+  expect enlarged(layout, 0, 12).frame == Rect(0, 190, 332, 221)
+  expect enlarged(layout, 0, 12).caption == Rect(116, 417, 100, 20)
+  expect enlarged(layout, 2, 12).frame == Rect(668, 190, 332, 221)
+}
+
+test "it stops when it spans the area" {
+  expect enlarged(after_a_close(), 0, each(490, 491, Int.max_value())).frame
+    == Rect(10, 0, 980, 600)
+}
+
+test "it stops at life size" {
+  layout = arranged(corner_windows)
+  expect layout.enlarged(0, 10) == layout.preview(0)
+
+  shrunk = arranged(numbered([Rect(0, 0, 510, 300), Rect(490, 0, 510, 300)])).without(1)
+  expect shrunk.preview(0)?.frame.extent() == Extent(490, 288)
+  expect enlarged(shrunk, 0, each(20, 21, 500)).frame.extent() == Extent(510, 300)
+}
