@@ -131,7 +131,7 @@ pub fn Layout.preview(self, id: Int) -> Preview? {
 // It slides to stay inside the area and off the others, and stops growing when it's hemmed in or at
 // life size.
 pub fn Layout.enlarged(self, id: Int, pixels: Growth) -> Preview? {
-  Leeway(@previews[try @position(id)], @area).enlarge(pixels)
+  Leeway(@previews, try @position(id), @area).enlarge(pixels)
 }
 
 // Returns the id that an arrow key leads to. Left and right stay in the row, and up and down go to

@@ -45,6 +45,8 @@ pub fn Rect.extent(self) -> Extent {
   Extent(@width, @height)
 }
 
+pub fn Rect.is_empty(self) -> Bool { @width == 0 or @height == 0 }
+
 pub fn Rect.right(self) -> Coordinate { @x + @width }
 pub fn Rect.bottom(self) -> Coordinate { @y + @height }
 

@@ -15,7 +15,37 @@ pub type Leeway {
   caption_right: Length,
 }
 
-pub fn Leeway.new(preview: Preview, area: Rect) -> Leeway {
+type Side = left | right | up | down | caption_left | caption_right
+
+// A limit on one side. The distance is negative if the preview is already past it.
+data Wall { side: Side, distance: Int }
+
+// Whether something is straight beside, above or below the preview, or off one of its corners.
+type Bearing = straight | diagonal
+
+// The leeway of the preview at `at`, among the others.
+pub fn Leeway.new(previews: [Preview], at: Size, area: Rect) -> Leeway {
+  require at < previews.size
+
+  preview = previews[at]
+  var leeway = alone_in(area, preview)
+
+  // It keeps its place in the row, even beside a preview that it could pass over or under.
+  if previews.get(at - 1) is some(before) and before.row == preview.row {
+    leeway.narrow(Wall { side: :left, distance: preview.frame.x - before.frame.right() })
+  }
+
+  if previews.get(at + 1) is some(after) and after.row == preview.row {
+    leeway.narrow(Wall { side: :right, distance: after.frame.x - preview.frame.right() })
+  }
+
+  // What's straight ahead decides which way it slides, and so how it meets what's diagonal.
+  leeway.avoid_others(previews, at, :straight)
+  leeway.avoid_others(previews, at, :diagonal)
+  leeway
+}
+
+fn alone_in(area: Rect, preview: Preview) -> Leeway {
   Preview { frame, caption, .. } = preview
   Leeway {
     preview,
@@ -25,6 +55,108 @@ pub fn Leeway.new(preview: Preview, area: Rect) -> Leeway {
     down: area.bottom() - caption.bottom(),
     caption_left: caption.x - area.x,
     caption_right: area.right() - caption.right(),
+  }
+}
+
+fn Leeway.avoid_others(edit self, previews: [Preview], at: Size, bearing: Bearing) {
+  for i, other in previews {
+    if i != at {
+      @avoid(other.frame, bearing)
+      @avoid(other.caption, bearing)
+    }
+  }
+}
+
+// Keeps the frame and the caption off the obstacle, if it has this bearing.
+fn Leeway.avoid(edit self, obstacle: Rect, bearing: Bearing) {
+  if obstacle.is_empty() { return }
+  (frame, caption) = (@preview.frame, @preview.caption)
+  @heed_either(
+    wall_across(frame, obstacle, :left, :right),
+    wall_up_or_down(frame, obstacle),
+    bearing,
+  )
+
+  // A caption never rises.
+  if not caption.is_empty() and obstacle.bottom() > caption.y {
+    @heed_either(
+      wall_across(caption, obstacle, :caption_left, :caption_right),
+      wall_up_or_down(caption, obstacle),
+      bearing,
+    )
+  }
+}
+
+fn wall_across(own: Rect, obstacle: Rect, left: Side, right: Side) -> Wall {
+  if obstacle.right() <= own.x {
+    return Wall { side: left, distance: own.x - obstacle.right() }
+  }
+
+  Wall { side: right, distance: obstacle.x - own.right() }
+}
+
+fn wall_up_or_down(own: Rect, obstacle: Rect) -> Wall {
+  if obstacle.bottom() <= own.y {
+    return Wall { side: :up, distance: own.y - obstacle.bottom() }
+  }
+
+  Wall { side: :down, distance: obstacle.y - own.bottom() }
+}
+
+// Either wall would keep it off an obstacle. One that's diagonal leaves a choice, which goes to the
+// wall that the preview would reach last, since that's when it would hit the obstacle.
+fn Leeway.heed_either(edit self, across: Wall, upright: Wall, bearing: Bearing) {
+  if @is_within(upright) or @is_within(across) { return }
+  if across.distance < 0 {
+    @narrow(upright)
+  } else if upright.distance < 0 {
+    @narrow(across)
+  } else if bearing is :diagonal {
+    @narrow(if @length_at(across) > @length_at(upright) { across } else { upright })
+  }
+}
+
+fn Leeway.is_within(self, wall: Wall) -> Bool {
+  wall.distance >= match wall.side {
+    :left => @left
+    :right => @right
+    :up => @up
+    :down => @down
+    :caption_left => @caption_left
+    :caption_right => @caption_right
+  }
+}
+
+fn Leeway.narrow(edit self, wall: Wall) {
+  require wall.distance >= 0
+
+  if @is_within(wall) { return }
+  match wall.side {
+    :left => @left = wall.distance
+    :right => @right = wall.distance
+    :up => @up = wall.distance
+    :down => @down = wall.distance
+    :caption_left => @caption_left = wall.distance
+    :caption_right => @caption_right = wall.distance
+  }
+}
+
+// The longest that the preview gets before this wall would stop it or push it off center.
+fn Leeway.length_at(self, wall: Wall) -> Length {
+  require wall.distance >= 0
+
+  var walled = copy self
+  walled.narrow(wall)
+  (wider, taller) = (walled.most_across(), walled.up + walled.down)
+  match wall.side {
+    :left => @longest(min(wider, 2 * wall.distance + 1), taller)
+    :right => @longest(min(wider, 2 * wall.distance), taller)
+    :up => @longest(wider, min(taller, 2 * wall.distance + 1))
+    :down => @longest(wider, min(taller, 2 * wall.distance))
+    :caption_left => @longest(wider, taller)
+
+    // Even the first odd pixel can nudge a caption to the right.
+    :caption_right => @longest(if walled.lean_right() == 0 { 0 } else { wider }, taller)
   }
 }
 

@@ -10,6 +10,10 @@ fn after_a_close() -> Layout {
   arranged(numbered([Rect(0, 0, 1960, 1200), Rect(10, 0, 1960, 1200)])).without(1)
 }
 
+fn with_a_newcomer() -> Layout {
+  not_afresh(after_a_close().with_opened(Window { id: 2, frame: Rect(1000, 400, 400, 800) }))
+}
+
 fn three_in_a_row(caption: Extent, trim_captions_to: Int? = none) -> Layout {
   windows = List.filled_by(3, id => Window { id, frame: Rect(900 * id, 0, 900, 600), caption })
   arrange(windows, small_screen, Options { gap: 20, trim_captions_to })
@@ -30,8 +34,7 @@ test "no pixels give the ordinary preview, and a closed window has none" {
 }
 
 test "a newcomer spreads into the gap" {
-  layout =
-    not_afresh(after_a_close().with_opened(Window { id: 2, frame: Rect(1000, 400, 400, 800) }))
+  layout = with_a_newcomer()
   expect layout.preview(2)?.frame == Rect(765, 200, 100, 200)
   expect enlarged(layout, 2, 20).frame == Rect(760, 190, 110, 220)
 }
@@ -79,4 +82,47 @@ test "it stops at life size" {
   shrunk = arranged(numbered([Rect(0, 0, 510, 300), Rect(490, 0, 510, 300)])).without(1)
   expect shrunk.preview(0)?.frame.extent() == Extent(490, 288)
   expect enlarged(shrunk, 0, each(20, 21, 500)).frame.extent() == Extent(510, 300)
+}
+
+test "it slides away from a neighbor that it reaches, and stops at the area's edge" {
+  layout = with_a_newcomer()
+  expect enlarged(layout, 2, 80).frame == Rect(745, 160, 140, 280)
+  expect enlarged(layout, 2, 100).frame == Rect(745, 150, 150, 300)
+  expect enlarged(layout, 2, 1000).frame == Rect(745, 45, 255, 510)
+}
+
+test "between two neighbors it fills the gaps, and no more" {
+  layout = three_in_a_row(Extent(100, 20))
+  expect enlarged(layout, 1, each(40, 41, 500)).frame == Rect(320, 181, 360, 240)
+}
+
+test "with no gap to spread into, it stays as it is" {
+  windows = numbered(List.filled(9, Rect(0, 0, 1000, 1000)))
+  layout = arrange(windows, Rect(0, 0, 300, 300), Options { gap: 0 })
+  id = each(0..9)
+  expect layout.enlarged(id, 10) == layout.preview(id)
+}
+
+// Squares of 100 pixels, 10 apart, in a grid that they fill with their captions.
+fn grid(columns: Size, rows: Size, caption: Extent) -> Layout {
+  frame = Rect(0, 0, 1000, 1000)
+  windows = List.filled_by(columns * rows, id => Window { id, frame, caption })
+  (width, height) = (max(100, caption.width) + 10, 110 + caption.height)
+  area = Rect(0, 0, width * columns - 10, height * rows - 10)
+  arrange(windows, area, Options { gap: 10, caption_gap: 0 })
+}
+
+test "it keeps off the caption above, and keeps its own off the preview below" {
+  layout = grid(1, 3, Extent(300, 20))
+  expect layout.preview(1)?.frame == Rect(100, 130, 100, 100)
+  Preview { frame, caption, .. } = enlarged(layout, 1, 500)
+  expect frame == Rect(90, 120, 120, 120) and caption == Rect(0, 240, 300, 20)
+}
+
+test "it can spread past the gap, into the space over a neighbor's wide caption" {
+  tall = Window { id: 2, frame: Rect(1800, 0, 150, 900), caption: Extent(320, 20) }
+  layout = not_afresh(three_in_a_row(Extent(100, 20)).with_changed(tall))
+  expect layout.preview(2)?.caption.x == 680
+  frame = enlarged(layout, 1, 60).frame
+  expect (frame.x, frame.right()) == (320, 700)
 }
