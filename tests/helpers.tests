@@ -63,7 +63,7 @@ pub fn not_afresh(update: Update) -> Layout {
   update.layout
 }
 
-fn overlap(a: Rect, b: Rect) -> Bool {
+pub fn overlap(a: Rect, b: Rect) -> Bool {
   max(a.x, b.x) < min(a.right(), b.right()) and max(a.y, b.y) < min(a.bottom(), b.bottom())
 }
 
