@@ -112,7 +112,7 @@ fn Leeway.heed_either(edit self, across: Wall, upright: Wall, bearing: Bearing) 
   } else if upright.distance < 0 {
     @narrow(across)
   } else if bearing is :diagonal {
-    @narrow(if @length_at(across) > @length_at(upright) { across } else { upright })
+    @narrow(if @rank(across) > @rank(upright) { across } else { upright })
   }
 }
 
@@ -141,14 +141,15 @@ fn Leeway.narrow(edit self, wall: Wall) {
   }
 }
 
-// The longest that the preview gets before this wall would stop it or push it off center.
-fn Leeway.length_at(self, wall: Wall) -> Length {
+// Higher is better: how long the preview gets before this wall would stop it or push it aside, and
+// then how long it gets by sliding along the wall.
+fn Leeway.rank(self, wall: Wall) -> (Length, Length) {
   require wall.distance >= 0
 
   var walled = copy self
   walled.narrow(wall)
   (wider, taller) = (walled.most_across(), walled.up + walled.down)
-  match wall.side {
+  undisturbed = match wall.side {
     :left => @longest(min(wider, 2 * wall.distance + 1), taller)
     :right => @longest(min(wider, 2 * wall.distance), taller)
     :up => @longest(wider, min(taller, 2 * wall.distance + 1))
@@ -158,6 +159,8 @@ fn Leeway.length_at(self, wall: Wall) -> Length {
     // Even the first odd pixel can nudge a caption to the right.
     :caption_right => @longest(if walled.lean_right() == 0 { 0 } else { wider }, taller)
   }
+
+  (undisturbed, @longest(wider, taller))
 }
 
 pub fn Leeway.enlarge(self, pixels: Int) -> Preview {
