@@ -58,13 +58,17 @@ fn alone_in(area: Rect, preview: Preview) -> Leeway {
   }
 }
 
+// The nearest come first, since their walls usually keep it off the rest.
 fn Leeway.avoid_others(edit self, previews: [Preview], at: Size, bearing: Bearing) {
-  for i, other in previews {
-    if i != at {
-      @avoid(other.frame, bearing)
-      @avoid(other.caption, bearing)
-    }
-  }
+  require at < previews.size
+
+  for i in reverse 0..at { @avoid_preview(previews[i], bearing) }
+  for i in at + 1..previews.size { @avoid_preview(previews[i], bearing) }
+}
+
+fn Leeway.avoid_preview(edit self, other: Preview, bearing: Bearing) {
+  @avoid(other.frame, bearing)
+  @avoid(other.caption, bearing)
 }
 
 // Keeps the frame and the caption off the obstacle, if it has this bearing.
