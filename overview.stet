@@ -9,6 +9,9 @@ must terminate
 
 import ./src/board { Target }
 import ./src/closing { close_up }
+import ./src/enlarging_rules {
+  fits_among, has_length, has_room_to_grow, is_centered_on, is_enlargement,
+}
 import ./src/geometry
 import ./src/homes { Homes }
 import ./src/input
@@ -21,7 +24,7 @@ import ./src/rules {
 }
 import ./src/scaling { Scaling }
 import ./src/search { best_previews }
-import ./src/size_rules { can_fit, is_to_scale, reaches_floor }
+import ./src/size_rules { can_fit, is_to_scale, long_side_of, reaches_floor }
 import ./src/spots {
   is_new_among, lift_out, lifting_hides_nothing, spot_for_change, spots_for_newcomer,
   taking_inserts,
@@ -131,6 +134,32 @@ pub fn Layout.preview(self, id: Int) -> Preview? {
 // It slides to stay inside the area and off the others, and stops growing when it's hemmed in or at
 // life size.
 pub fn Layout.enlarged(self, id: Int, pixels: Growth) -> Preview? {
+  claim (result is none) == @previews.all(preview => preview.window.id != id)
+
+  // It covers the ordinary preview, and is inside the area and off the others.
+  claim if result is some(now) and @position(id) is some(at) {
+    is_enlargement(now, @previews[at])
+      and is_inside(now.bounds, @area)
+      and fits_among(now, @previews, at)
+  }
+
+  // It grows by at most the pixels, and is rounded like any preview.
+  claim if result is some(now) and @preview(id) is some(was) {
+    has_length(now, long_side_of(now.frame))
+      and long_side_of(now.frame) <= long_side_of(was.frame) + pixels
+  }
+
+  claim if result is some(now) and @preview(id) is some(was) and pixels == 0 {
+    now.frame == was.frame and now.caption == was.caption
+  }
+
+  // If the gap has room for them, it grows by all of them, and is centered.
+  claim if result is some(now)
+      and @preview(id) is some(was)
+      and has_room_to_grow(was, pixels, @area, @gap) {
+    has_length(now, long_side_of(was.frame) + pixels) and is_centered_on(now.frame, was.frame)
+  }
+
   Leeway(@previews, try @position(id), @area).enlarge(pixels)
 }
 

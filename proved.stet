@@ -1,6 +1,7 @@
 // Rules about several calls of the package.
-import ./overview { Direction, Layout }
-import ./src/rules { lies_toward }
+import ./overview { Direction, Growth, Layout }
+import ./src/leeway { Leeway, sides_only_move_out }
+import ./src/rules { is_inside, lies_toward }
 
 // The arrow keys reach every preview from any other. That is, if some ids include one preview's,
 // and no key leads out of them, then they include every preview's.
@@ -31,5 +32,21 @@ pub proof fn keys_reach_every_preview(layout: Layout, reached: [Int], from: Size
         and previews.find_where(preview => preview.window.id == next) is some(nearer) {
       keys_reach_every_preview(layout, reached, nearer, to)
     }
+  }
+}
+
+// Asking for more pixels gives a preview that covers the one for fewer.
+pub proof fn more_pixels_cover_fewer(layout: Layout, id: Int, fewer: Growth, more: Growth) {
+  require fewer <= more
+
+  claim if layout.enlarged(id, fewer) is some(small) and layout.enlarged(id, more) is some(large) {
+    is_inside(small.frame, large.frame)
+  }
+
+  // Both calls work out the same leeway.
+  if layout.previews.find_where(preview => preview.window.id == id) is some(at)
+      and layout.enlarged(id, fewer) is some(small)
+      and layout.enlarged(id, more) is some(large) {
+    sides_only_move_out(Leeway(layout.previews, at, layout.area), small, fewer, large, more)
   }
 }

@@ -1,12 +1,19 @@
 // Enlarges one preview into the empty space around it.
-import ./geometry { Length, Rect, doubled_center_x }
+part proofs/leeway
+
+import ./enlarging_rules {
+  fits_among, has_length, has_room_to_grow, is_centered_on, is_clear_of, is_enlargement, side_at,
+}
+import ./rules { is_above, is_in_reading_order, is_inside, is_left_of, is_miniature }
+import ./size_rules { long_side_of }
+import ./geometry { Extent, Length, Rect, doubled_center_x }
 import ./preview { Preview }
 import ./tile { longest_within, shrink }
 
 // How far each side of a preview's frame may move outward, and how far its caption may move
 // sideways. It doesn't depend on the pixels that are asked for, so an animation never jumps.
 pub type Leeway {
-  preview: Preview,
+  pub readonly preview: Preview,
   left: Length,
   right: Length,
   up: Length,
@@ -14,11 +21,15 @@ pub type Leeway {
   caption_left: Length,
   caption_right: Length,
 }
+  claim has_length(@preview, long_side_of(@preview.frame))
 
 type Side = left | right | up | down | caption_left | caption_right
 
+// From one coordinate to another.
+type Distance = Int where -(1 << 32) < it < 1 << 32
+
 // A limit on one side. The distance is negative if the preview is already past it.
-data Wall { side: Side, distance: Int }
+data Wall { side: Side, distance: Distance }
 
 // Whether something is straight beside, above or below the preview, or off one of its corners.
 type Bearing = straight | diagonal
@@ -26,6 +37,16 @@ type Bearing = straight | diagonal
 // The leeway of the preview at `at`, among the others.
 pub fn Leeway.new(previews: [Preview], at: Size, area: Rect) -> Leeway {
   require at < previews.size
+  proved require is_in_reading_order(previews, 0) and is_inside(previews[at].bounds, area)
+  proved require has_length(previews[at], long_side_of(previews[at].frame))
+  claim result.preview == previews[at]
+    and result.stays_in(area)
+    and result.stays_among(previews, at)
+  claim every pixels: Size, gap: Length {
+    if is_in_reading_order(previews, gap) and has_room_to_grow(previews[at], pixels, area, gap) {
+      result.centers(pixels)
+    }
+  }
 
   preview = previews[at]
   var leeway = alone_in(area, preview)
@@ -46,6 +67,15 @@ pub fn Leeway.new(previews: [Preview], at: Size, area: Rect) -> Leeway {
 }
 
 fn alone_in(area: Rect, preview: Preview) -> Leeway {
+  proved require is_inside(preview.bounds, area)
+    and has_length(preview, long_side_of(preview.frame))
+  claim result.preview == preview and result.stays_in(area)
+  claim every pixels: Size, gap: Length {
+    if has_room_to_grow(preview, pixels, area, gap) { result.centers(pixels) }
+  } by {
+    sides_lag(preview, pixels)
+  }
+
   Preview { frame, caption, .. } = preview
   Leeway {
     preview,
@@ -61,18 +91,49 @@ fn alone_in(area: Rect, preview: Preview) -> Leeway {
 // The nearest come first, since their walls usually keep it off the rest.
 fn Leeway.avoid_others(edit self, previews: [Preview], at: Size, bearing: Bearing) {
   require at < previews.size
+  proved require every i, other in previews { i == at or are_spaced(@preview, other, 0) }
+  claim @is_at_most(old self)
+  claim if bearing is :diagonal {
+    every i, other in previews { i == at or @stays_off(other) }
+  }
+
+  claim every pixels: Size {
+    if (old self).centers(pixels) and every i, other in previews {
+      i == at or are_spaced(@preview, other, (pixels + 1) / 2)
+    } {
+      @centers(pixels)
+    }
+  }
 
   for i in reverse 0..at { @avoid_preview(previews[i], bearing) }
   for i in at + 1..previews.size { @avoid_preview(previews[i], bearing) }
 }
 
 fn Leeway.avoid_preview(edit self, other: Preview, bearing: Bearing) {
+  proved require are_spaced(@preview, other, 0)
+  claim @is_at_most(old self)
+  claim if bearing is :diagonal { @stays_off(other) }
+  claim every pixels: Size {
+    if (old self).centers(pixels) and are_spaced(@preview, other, (pixels + 1) / 2) {
+      @centers(pixels)
+    }
+  }
+
   @avoid(other.frame, bearing)
   @avoid(other.caption, bearing)
 }
 
 // Keeps the frame and the caption off the obstacle, if it has this bearing.
 fn Leeway.avoid(edit self, obstacle: Rect, bearing: Bearing) {
+  proved require is_away_from(@preview.bounds, obstacle, 0)
+  claim @is_at_most(old self)
+  claim if bearing is :diagonal { @clears(obstacle) }
+  claim every pixels: Size {
+    if (old self).centers(pixels) and is_away_from(@preview.bounds, obstacle, (pixels + 1) / 2) {
+      @centers(pixels)
+    }
+  }
+
   if obstacle.is_empty() { return }
   (frame, caption) = (@preview.frame, @preview.caption)
   @heed_either(
@@ -110,6 +171,15 @@ fn wall_up_or_down(own: Rect, obstacle: Rect) -> Wall {
 // Either wall would keep it off an obstacle. One that's diagonal leaves a choice, which goes to the
 // wall that the preview would reach last, since that's when it would hit the obstacle.
 fn Leeway.heed_either(edit self, across: Wall, upright: Wall, bearing: Bearing) {
+  proved require across.distance >= 0 or upright.distance >= 0
+  claim @is_at_most(old self)
+  claim if bearing is :diagonal { @is_within(across) or @is_within(upright) }
+  claim every pixels: Size {
+    if (old self).centers(pixels) and max(across.distance, upright.distance) >= (pixels + 1) / 2 {
+      @centers(pixels)
+    }
+  }
+
   if @is_within(upright) or @is_within(across) { return }
   if across.distance < 0 {
     @narrow(upright)
@@ -133,6 +203,10 @@ fn Leeway.is_within(self, wall: Wall) -> Bool {
 
 fn Leeway.narrow(edit self, wall: Wall) {
   require wall.distance >= 0
+  claim @is_at_most(old self) and @is_within(wall)
+  claim every pixels: Size {
+    @centers(pixels) == ((old self).centers(pixels) and (old self).spares(wall, pixels))
+  }
 
   if @is_within(wall) { return }
   match wall.side {
@@ -149,6 +223,9 @@ fn Leeway.narrow(edit self, wall: Wall) {
 // then how long it gets by sliding along the wall.
 fn Leeway.rank(self, wall: Wall) -> (Length, Length) {
   require wall.distance >= 0
+  claim every pixels: Size {
+    if @centers(pixels) { (result.0 >= @length(pixels)) == @spares(wall, pixels) }
+  }
 
   var walled = copy self
   walled.narrow(wall)
@@ -168,10 +245,18 @@ fn Leeway.rank(self, wall: Wall) -> (Length, Length) {
 }
 
 pub fn Leeway.enlarge(self, pixels: Int) -> Preview {
-  Preview { window, frame, .. } = @preview
-  long_side = frame.extent().long_side()
-  longest = @longest(@most_across(), @up + @down)
-  picture = shrink(window.frame.extent(), long_side + min(pixels, longest - long_side))
+  require pixels >= 0
+  proved require @fits_32_bits()
+  claim @gives(result, pixels)
+  claim if pixels == 0 {
+    result.frame == @preview.frame and result.caption == @preview.caption
+  }
+
+  claim if @centers(pixels) {
+    has_length(result, @length(pixels)) and is_centered_on(result.frame, @preview.frame)
+  }
+
+  (frame, picture) = (@preview.frame, @picture(pixels))
   (wider, taller) = (picture.width - frame.width, picture.height - frame.height)
 
   // Half of the growth goes to the left and half to the top, as far as there's leeway for that.
@@ -184,8 +269,28 @@ pub fn Leeway.enlarge(self, pixels: Int) -> Preview {
   @preview.reframed(Rect(frame.x - leftward, frame.y - upward, picture.width, picture.height))
 }
 
+// Its size with as many of these pixels as there's room for.
+fn Leeway.picture(self, pixels: Int) -> Extent {
+  require pixels >= 0
+  claim @is_largest(result.width, result.height, pixels)
+  claim is_miniature(result.width, result.height, @preview.window.frame)
+  claim result.width >= @preview.frame.width and result.height >= @preview.frame.height
+
+  long_side = @preview.frame.extent().long_side()
+  grown = min(pixels, @longest(@most_across(), @up + @down) - long_side)
+  proof sides_lag(@preview, grown)
+  shrink(@preview.window.frame.extent(), long_side + grown)
+}
+
 // The longest that the preview can be if it only gets this much wider and taller.
 fn Leeway.longest(self, wider: Int, taller: Int) -> Length {
+  require 0 <= wider < 1 << 32 and 0 <= taller < 1 << 32
+  claim @length(0) <= result <= @life()
+  claim every pixels: Size {
+    (@length(pixels) <= result)
+      == (@length(pixels) <= @life() and @wider(pixels) <= wider and @taller(pixels) <= taller)
+  }
+
   Preview { window, frame, .. } = @preview
   longest_within(window.frame.extent(), frame.width + wider, frame.height + taller)
 }

@@ -54,6 +54,9 @@ internal fn Preview.moved(self, across: Int, down: Int, row: Size) -> Preview {
 // The same preview in another frame. Its caption keeps its size and its distance below, and only
 // moves sideways as far as it must to stay centered.
 internal fn Preview.reframed(self, frame: Rect) -> Preview {
+  proved require is_miniature(frame.width, frame.height, @window.frame)
+  proved require can_follow(@caption, @frame, frame)
+
   doubled_x = doubled_center_x(frame) - @caption.width
   x = Int(@caption.x).clamp(doubled_x.floor_div(2), doubled_x.ceil_div(2))
   caption = shifted(@caption, x - @caption.x, frame.bottom() - @frame.bottom())
@@ -74,4 +77,12 @@ spec fn can_shift(rect: Rect, across: Int, down: Int) -> Bool {
     and rect.x + rect.width + across < 1 << 31
     and -(1 << 31) <= rect.y + down
     and rect.y + rect.height + down < 1 << 31
+}
+
+// Whether a caption and its frame would still fit in one rectangle, once it's centered below `now`.
+spec fn can_follow(caption: Rect, was: Rect, now: Rect) -> Bool {
+  doubled_x = doubled_center_x(now) - caption.width
+  down = now.y + now.height - was.y - was.height
+  x = max(doubled_x.floor_div(2), min(caption.x, doubled_x.ceil_div(2)))
+  can_shift(caption, x - caption.x, down) and caption.y + caption.height + down - now.y < 1 << 31
 }

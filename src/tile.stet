@@ -1,5 +1,6 @@
 // Decides how large each preview is. One number, the zoom, sets all of their sizes: it's the longer
 // side of the largest window's preview.
+import ./enlarging_rules { side_at }
 import ./geometry { Extent, Length }
 import ./input { Options, Window }
 import ./rules { is_miniature, is_room_for_title }
@@ -101,7 +102,17 @@ fn short_side(real_short: Length, real_long: Length, long_side: Length) -> Lengt
 }
 
 // The greatest long side, up to life size, for which `shrink` gives at most this width and height.
-pub fn longest_within(real: Extent, width: Length, height: Length) -> Length {
+pub fn longest_within(real: Extent, width: Size, height: Size) -> Length {
+  spec real_long = max(real.width, real.height)
+
+  require min(1, real.width) <= width and min(1, real.height) <= height
+  claim result <= real_long
+  claim every length in 0..real_long + 1 {
+    (length <= result)
+      == (side_at(real.width, real_long, length) <= width
+        and side_at(real.height, real_long, length) <= height)
+  }
+
   if real.width >= real.height {
     min(width, longest_for(real.height, real.width, height))
   } else {
@@ -109,8 +120,12 @@ pub fn longest_within(real: Extent, width: Length, height: Length) -> Length {
   }
 }
 
-fn longest_for(real_short: Length, real_long: Length, short: Length) -> Length {
+fn longest_for(real_short: Length, real_long: Length, short: Size) -> Length {
   require min(1, real_short) <= short and real_short <= real_long
+  claim result <= real_long
+  claim every length in 0..real_long + 1 {
+    (length <= result) == (side_at(real_short, real_long, length) <= short)
+  }
 
   if short >= real_short { return real_long }
   ((short + 1) * real_long - real_long / 2 - 1) / real_short
