@@ -1,8 +1,8 @@
 // The terms that the claims about an enlarged preview are written in. They share no code with what
 // they judge.
-import ./geometry { Extent, Rect }
+import ./geometry { Rect }
 import ./preview { Preview }
-import ./rules { is_above, is_inside, is_left_of }
+import ./rules { is_inside, is_left_of }
 import ./size_rules { long_side_of }
 
 // A side of a window's preview, when the longer one has this length. It keeps its share to the
@@ -50,12 +50,12 @@ pub spec fn is_enlargement(now: Preview, was: Preview) -> Bool {
 }
 
 // Whether no pixel is in both.
-pub spec fn are_apart(a: Rect, b: Rect) -> Bool {
+spec fn are_apart(a: Rect, b: Rect) -> Bool {
   min(a.x + a.width, b.x + b.width) <= max(a.x, b.x)
     or min(a.y + a.height, b.y + b.height) <= max(a.y, b.y)
 }
 
-pub spec fn is_clear_of(preview: Preview, obstacle: Rect) -> Bool {
+spec fn is_clear_of(preview: Preview, obstacle: Rect) -> Bool {
   are_apart(preview.frame, obstacle) and are_apart(preview.caption, obstacle)
 }
 

@@ -1,13 +1,11 @@
 // Enlarges one preview into the empty space around it.
 part proofs/leeway
 
-import ./enlarging_rules {
-  fits_among, has_length, has_room_to_grow, is_centered_on, is_clear_of, is_enlargement, side_at,
-}
-import ./rules { is_above, is_in_reading_order, is_inside, is_left_of, is_miniature }
-import ./size_rules { long_side_of }
+import ./enlarging_rules { has_length, has_room_to_grow, is_centered_on, is_enlargement, side_at }
 import ./geometry { Extent, Length, Rect, doubled_center_x }
 import ./preview { Preview }
+import ./rules { is_above, is_in_reading_order, is_inside, is_left_of, is_miniature }
+import ./size_rules { long_side_of }
 import ./tile { longest_within, shrink }
 
 // How far each side of a preview's frame may move outward, and how far its caption may move

@@ -166,6 +166,7 @@ pub proof fn sides_only_move_out(
 
   claim is_inside(small.frame, large.frame)
 
+  // The longer side doesn't shrink, so neither side does, and then no edge moves inward.
   prove long_side_of(small.frame) <= long_side_of(large.frame)
 
   sides_lag(small, long_side_of(large.frame) - long_side_of(small.frame))
