@@ -21,6 +21,13 @@ fn main() {
 
   if layout.neighbor(1, :right) is some(id) { Console.print("to the right of 1 is {id}") }
 
+  // The pointer reaches a preview, which swells over a few frames. Draw it in place of the other.
+  for pixels in 0..=20 by 5 {
+    if layout.enlarged(1, pixels) is some(preview) {
+      Console.print("draw 1 at {preview.frame}, titled at {preview.caption}")
+    }
+  }
+
   layout = layout.without(2)
   for preview in layout.previews {
     Console.print("slide {preview.window.id} to {preview.frame}")
@@ -44,6 +51,7 @@ For a minimized window, pass the rectangle that it would be restored to. Some sy
 | `arrange(windows, area, options)` | A layout. It fails with `:duplicate_id(id)`, or with `:no_room` if the captions and gaps don't leave a pixel for each preview, in any rows that keep the top-to-bottom order. |
 | `layout.previews` | Every preview, row by row from the left. Each has its `window`, its `row`, and the rectangles `frame`, `caption` and `bounds`, which holds both. |
 | `layout.preview(id)` | One window's preview, or none. |
+| `layout.enlarged(id, pixels)` | That preview with its longer side grown by zero or more pixels, around its center, or none. Its caption keeps its size, and stays centered below it. The layout doesn't change. |
 | `layout.neighbor(id, direction)` | The id to the `:left` or `:right` in the same row, or of the nearest center one row `:up` or `:down`, where a tie goes to the left. It's none at an edge. |
 | `layout.without(id)` | The layout after that window is closed. The rest of its row slides over the hole, or the other rows do if it was alone. Nothing grows, so call `arrange` again when the person has finished closing windows. |
 | `layout.with_opened(window)` | An `Update`, which has the `layout` after that window opens, and says whether it `is_afresh`. The window joins a row or starts one. It fails with `:duplicate_id(id)`, or with `:no_room` if it has to arrange afresh and that's refused. |
@@ -62,9 +70,11 @@ That mix has a floor. Of all the ways to cut that order into rows, take the one 
 
 An opening or a change keeps the overview steady. The window is drawn at the overview's *scale*: the factor that the others were shrunk by, and the size at which small ones stop. The others slide as little as they can to make room. A newcomer prefers a row with a member of its group, then the place that moves the others least, and then the one nearest its window. If sliding isn't enough, the scale falls for all previews, as little as will do. The answer is only a new overview if that would take the longest preview under four fifths of the best length, if nothing fits, or if the overview was empty.
 
-Arranging a hundred windows takes about a millisecond, and 100,000 about two seconds (bench/main.stet). An opening or a change usually takes a fraction of that, and up to about twice as long if it arranges afresh. `preview`, `neighbor` and `without` each go through the previews, so to visit them all, loop over `layout.previews`.
+An enlarged preview spreads into the gap and any other empty space, and the others don't make way. If it reaches the area's edge, or another preview or caption, it grows away from that, and so goes off center. **It stops growing when it's hemmed in, or at life size.** So mark the selection in some other way too, as the demo does with an outline, since a preview that's already at life size doesn't swell.
 
-The demo draws a desktop, its overview, a close, an opening and a change: `stet build demo/main.stet -o tmp/demo && tmp/demo > tmp/demo.svg`.
+Arranging a hundred windows takes about a millisecond, and 100,000 about two seconds (bench/main.stet). An opening or a change usually takes a fraction of that, and up to about twice as long if it arranges afresh. Enlarging takes about as long as a close. `preview`, `enlarged`, `neighbor` and `without` each go through the previews, so to visit them all, loop over `layout.previews`.
+
+The demo draws a desktop, its overview, an enlarged preview, a close, an opening and a change: `stet build demo/main.stet -o tmp/demo && tmp/demo > tmp/demo.svg`.
 
 ## What's proved
 For every layout that's returned, by `arrange` or after any mix of openings, changes and closes:
@@ -92,9 +102,17 @@ For an opening or a change:
 - Opening reports a duplicate exactly when the id is already there. Neither call fails with `:no_room` unless `arrange` would.
 - Changing an unknown id, or a window to what it is, returns the same layout.
 
-The claims define the order, the sizes and what fits in src/order_rules.stet, src/size_rules.stet and src/cut_rules.stet, and a steady overview in src/steady_rules.stet. The proofs take those definitions on trust, so the floor and the refusals are also tested against a separate, plain model (tests/model.tests).
+For an enlarged preview, in any of those layouts:
+- There is one exactly when the window is open, and it has the same window and row. Asking can't change the layout, which the call only reads.
+- It covers the ordinary preview, and the one for any fewer pixels (proved.stet). With zero pixels, it has the ordinary frame and caption.
+- Its longer side grows by at most the pixels, and never past life size. Its shorter side is rounded as for any preview.
+- Its caption keeps its size and its distance below, and is centered to within half a pixel.
+- It and its caption are inside the area, and overlap no other preview or caption. It keeps its place in the row.
+- It grows by all of the pixels, and is centered with an odd pixel to the right or the bottom, if that's within life size, and half of them on each side of its `bounds` would be within the gap and the area.
 
-Every call ends, and none panics, given enough memory. Building a value is the exception: sizes can't be negative, and a rectangle's edges have to fit in 32 bits. That's checked at run time as you build a `Rect`, an `Extent` or `Options`, which panics if it's false, so give numbers from outside to `Rect.of(x, y, width, height)` or `Length.of(n)`, which return none instead.
+The claims define the order, the sizes and what fits in src/order_rules.stet, src/size_rules.stet and src/cut_rules.stet, a steady overview in src/steady_rules.stet, and an enlarged preview in src/enlarging_rules.stet. The proofs take those definitions on trust, so the floor and the refusals are also tested against a separate, plain model (tests/model.tests).
+
+Every call ends, and none panics, given enough memory. Building a value is the exception: sizes can't be negative, and a rectangle's edges have to fit in 32 bits. That's checked at run time as you build a `Rect`, an `Extent` or `Options`, which panics if it's false, so give numbers from outside to `Rect.of(x, y, width, height)` or `Length.of(n)`, which return none instead. The pixels for `enlarged` are a `Growth`, which can't be negative either, so if an animation can overshoot, pass `max(0, pixels)`.
 
 ## What's only tested
 - Which of the layouts that reach the floor is chosen: that it fills the screen, stays near the windows' places and keeps groups together.
@@ -105,4 +123,5 @@ Every call ends, and none panics, given enough memory. Building a value is the e
 - That previews do slide over the hole after a close.
 - That an opening or a change finds room wherever there is some. So it's only tested that the scale falls no more than it must, and that nothing else arranges afresh.
 - Which place it takes, that the others move as little as they can, and that previews stay near where they were when the scale falls. These are compared with a plain model that tries every place (tests/steady_model.tests), though the least move is only compared while the scale holds.
-- The speed. test/large.stet, test/growth.stet and test/steady.stet only catch a great slowdown.
+- That an enlarged preview which needs more than the gap, or meets the area's edge, is as large and as near to centered as it can be. That's compared with a plain model (tests/enlarging_model.tests) until something diagonal is in its way. How it slides along that is only tested by examples.
+- The speed. test/large.stet, test/growth.stet, test/steady.stet and test/enlarging.stet only catch a great slowdown.

@@ -1,5 +1,5 @@
-// Prints an SVG picture of a desktop, its overview, and that overview as windows close, open and
-// change.
+// Prints an SVG picture of a desktop, its overview, and that overview as a preview is selected and
+// as windows close, open and change.
 import markup
 import overview { Extent, Layout, Options, Rect, Update, Window, arrange }
 
@@ -23,6 +23,9 @@ const desktop = [
   OpenWindow { title: "Save draft?", app: :mail, frame: Rect(1150, 560, 460, 260) },
 ]
 
+// How many pixels the selected preview grows by. A shell would count up to this over a few frames.
+const swell = 30
+
 fn window_of(id: Size) -> Window {
   OpenWindow { title, app, frame } = desktop[id]
   Window { id, frame, caption: Extent(20 * title.char_count(), 40), group: Int(app) }
@@ -45,18 +48,19 @@ fn main() {
   changed = opened.layout.with_changed(resized)
   panels = [
     panel(0, "The desktop", desktop[..dialog].map(open => box(open.frame, open.app, false))),
-    panel(1, "Its overview", draw(layout, selected)),
-    panel(2, "After {desktop[selected].title} is closed", draw(closed, next)),
-    panel(3, "After a dialog opens{afresh_note(opened)}", draw(opened.layout, next)),
+    panel(1, "Its overview", draw(layout, none)),
+    panel(2, "{desktop[selected].title} is selected, and swells", draw(layout, selected)),
+    panel(3, "After {desktop[selected].title} is closed", draw(closed, next)),
+    panel(4, "After a dialog opens{afresh_note(opened)}", draw(opened.layout, next)),
     panel(
-      4,
+      5,
       "After {desktop[resized.id].title} is widened{afresh_note(changed)}",
       draw(changed.layout, next),
     ),
   ]
 
   picture: Html = """
-    <svg xmlns="http://www.w3.org/2000/svg" viewBox="0 0 1920 6000" width="640" font-family="monospace">{panels[..]}</svg>
+    <svg xmlns="http://www.w3.org/2000/svg" viewBox="0 0 1920 7200" width="640" font-family="monospace">{panels[..]}</svg>
     """
 
   Console.print(picture.text())
@@ -67,7 +71,14 @@ fn afresh_note(update: Update) -> Str {
 }
 
 fn draw(layout: Layout, selected: Int?) -> List<Html> {
-  layout.previews.map(preview => {
+  enlarged = if selected is some(id) { layout.enlarged(id, swell) } else { none }
+  layout.previews.map(ordinary => {
+    preview = if enlarged is some(large) and large.window.id == ordinary.window.id {
+      large
+    } else {
+      ordinary
+    }
+
     open = desktop[preview.window.id]
     caption = preview.caption
     shapes: Html = """
