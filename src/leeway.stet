@@ -228,15 +228,16 @@ fn Leeway.rank(self, wall: Wall) -> (Length, Length) {
   var walled = copy self
   walled.narrow(wall)
   (wider, taller) = (walled.most_across(), walled.up + walled.down)
+  odd_to_left = if @is_odd_pixel_left() { 1 } else { 0 }
   undisturbed = match wall.side {
     :left => @longest(min(wider, 2 * wall.distance + 1), taller)
-    :right => @longest(min(wider, 2 * wall.distance), taller)
+    :right => @longest(min(wider, 2 * wall.distance + odd_to_left), taller)
     :up => @longest(wider, min(taller, 2 * wall.distance + 1))
     :down => @longest(wider, min(taller, 2 * wall.distance))
-    :caption_left => @longest(wider, taller)
 
     // Even the first odd pixel can nudge a caption to the right.
-    :caption_right => @longest(if walled.lean_right() == 0 { 0 } else { wider }, taller)
+    :caption_right if walled.is_odd_pixel_left() and not @is_odd_pixel_left() => @longest(0, taller)
+    :caption_left | :caption_right => @longest(wider, taller)
   }
 
   (undisturbed, @longest(wider, taller))
@@ -300,6 +301,9 @@ fn Leeway.most_across(self) -> Int {
 // How much more the frame may grow on one side than on the other, since that drags its caption.
 fn Leeway.lean_left(self) -> Int { 2 * @caption_left + 1 + @off_center() }
 fn Leeway.lean_right(self) -> Int { 2 * @caption_right + 1 - @off_center() }
+
+// Whether an odd pixel has to go to the left, for lack of room on the right.
+fn Leeway.is_odd_pixel_left(self) -> Bool { @right == 0 or @lean_right() == 0 }
 
 // In half pixels, from the caption's center to the frame's.
 fn Leeway.off_center(self) -> Int {

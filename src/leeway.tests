@@ -32,3 +32,15 @@ test "an odd pixel goes to the right, though that nudges the caption over a prev
   expect leeway.enlarge(1).frame == Rect(300, 300, 101, 101)
   expect leeway.enlarge(1).caption == Rect(325, 407, 51, 20)
 }
+
+test "a caption that's been nudged over a preview stops on top of it" {
+  leeway = Leeway([square(0, 300, 0, Extent(51, 20)), square(1, 375, 146)], 0, area)
+  expect leeway.enlarge(19).caption == Rect(325, 125, 51, 20)
+  expect leeway.enlarge(each(20, 21, 22)).caption == Rect(324, 126, 51, 20)
+}
+
+test "one that can only grow leftward isn't nudged, and passes such a preview" {
+  // The lower one starts at the caption's right edge, and is too low for the frame to reach.
+  previews = [square(0, 300, 0, Extent(51, 60)), square(0, 400, 0), square(1, 375, 186)]
+  expect Leeway(previews, 0, area).enlarge(22).frame == Rect(278, 0, 122, 122)
+}

@@ -156,11 +156,18 @@ test "it's as large and as centered as it can be, until something diagonal is in
 ) {
   layout = draw_overview(seed)
   for was in layout.previews {
-    var expected = was.frame
+    var expected = was.frame, swept = was.caption
     for pixels in 0..=16 {
       long_side = was.frame.extent().long_side() + pixels
       expected = best_frame(layout, was, long_side, false) else expected
       if not is_clear(layout, was, expected, true) { break }
+
+      // An odd pixel can nudge the caption over something, which is then in its way down.
+      swept = around(swept, caption_under(expected, was))
+      if not was.caption.is_empty() and obstacles(layout, was).any(other => overlap(swept, other)) {
+        break
+      }
+
       now = layout.enlarged(was.window.id, pixels) else panic("it's open")
       expect now.frame == expected and now.caption == caption_under(expected, was)
     }
