@@ -108,7 +108,7 @@ For an enlarged preview, in any of those layouts:
 - Its longer side grows by at most the pixels, and never past life size. Its shorter side is rounded as for any preview.
 - Its caption keeps its size and its distance below, and is centered to within half a pixel.
 - It and its caption are inside the area, and overlap no other preview or caption. It keeps its place in the row.
-- It grows by all of the pixels, and is centered with an odd pixel to the right or the bottom, if that's within life size, and half of them on each side of its `bounds` would be within the gap and the area.
+- It grows by all of the pixels, and is centered with an odd pixel to the right or the bottom, if that's within life size, and half of them, rounded up, on each side of its `bounds` would be within the gap and the area.
 
 The claims define the order, the sizes and what fits in src/order_rules.stet, src/size_rules.stet and src/cut_rules.stet, a steady overview in src/steady_rules.stet, and an enlarged preview in src/enlarging_rules.stet. The proofs take those definitions on trust, so the floor and the refusals are also tested against a separate, plain model (tests/model.tests).
 
