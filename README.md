@@ -85,20 +85,22 @@ For every layout that's returned, by `arrange` or after any mix of openings, cha
 - Within a row, previews are in the left-to-right order of their windows' centers.
 - Rows are numbered from 0, with none skipped.
 - A caption that has any height is `caption_gap` below its preview.
-- A close changes no other preview's or caption's size, order or companions in a row, and moves none by more than half of the hole, rounded up. Other rows only move if a row is emptied.
-- A neighbor lies in the direction asked for, and skips no preview in the row and no row. There is one whenever the row goes on that way, or for up and down, whenever there's another row. Up and down choose the nearest center, and the left one of two.
+- After a close, the other previews and captions keep their sizes, their order and their companions in a row. None moves by more than half of the hole, rounded up, where the hole is the closed preview's `bounds` and a gap. Other rows only move if a row is emptied.
+- Left and right lead to the next preview in the row, whenever there is one.
+- Up and down lead to the next row that way, whenever there is one. They choose the preview whose center is nearest from left to right, and the left one of two.
 - The arrow keys reach every preview from any other (proved.stet).
 
 For `arrange`:
-- It reports a duplicate id exactly when there is one, and the id is one that two windows share. Otherwise it fails with `:no_room` exactly when no cut of the top-to-bottom order into rows fits, even with a pixel for each preview. So it never refuses windows that would fit in one row.
+- It reports a duplicate id exactly when there is one, and the id is one that two windows share.
+- Otherwise it fails with `:no_room` exactly when no cut of the top-to-bottom order into rows fits, even with a pixel for each preview. So it never refuses windows that would fit in one row.
 - The longest preview is at least four fifths of the best length.
-- Every other preview's size follows from the longest one's: all shrink by one factor, except that a small one stops at the recognizable size.
+- All windows shrink by one factor, except that a small one stops at the recognizable size. If even the longest preview is under that size, a small one stops at that preview's length instead.
 
 For an opening or a change:
 - If it says that it arranged afresh, the layout is exactly what `arrange` gives for the windows now open. Opening into an empty overview always does.
 - Otherwise the other previews keep their order and their companions in a row, none is larger, and a changed window stays in its row. Every preview is drawn at one scale, which never rises, and which a close doesn't alter.
 - If that scale holds, the others keep their sizes. Only the window's row moves sideways, by at most its width plus the gap, and nothing else moves up or down by more than its height plus the gap. Both count its caption.
-- If the scale falls, the longest preview is at least four fifths of the best length. The code checks that on every such call, and arranges afresh if it isn't.
+- If the scale falls, the longest preview is at least four fifths of the best length. The code checks that on every such call, and arranges afresh if it isn't. There's no such floor while the scale holds, or after a close, so previews can stay small once the room is free again.
 - Opening reports a duplicate exactly when the id is already there. Neither call fails with `:no_room` unless `arrange` would.
 - Changing an unknown id, or a window to what it is, returns the same layout.
 
@@ -107,8 +109,9 @@ For an enlarged preview, in any of those layouts:
 - It covers the ordinary preview, and the one for any fewer pixels (proved.stet). With zero pixels, it has the ordinary frame and caption.
 - Its longer side grows by at most the pixels, and never past life size. Its shorter side is rounded as for any preview.
 - Its caption keeps its size and its distance below, and is centered to within half a pixel.
-- It and its caption are inside the area, and overlap no other preview or caption. It keeps its place in the row.
-- It grows by all of the pixels, and is centered with an odd pixel to the right or the bottom, if that's within life size, and half of them, rounded up, on each side of its `bounds` would be within the gap and the area.
+- It and its caption are inside the area, and it keeps its place in the row.
+- Neither overlaps another window's ordinary preview or caption. Two previews that are enlarged at once can overlap.
+- If it has room, it grows by all of the pixels and stays centered, with an odd pixel to the right or the bottom. It has room if it wouldn't pass life size, and half of the pixels, rounded up, is no more than the gap or the distance from its `bounds` to any edge of the area. Without that room, as for any preview at the area's edge, it isn't proved to grow at all.
 
 The claims define the order, the sizes and what fits in src/order_rules.stet, src/size_rules.stet and src/cut_rules.stet, a steady overview in src/steady_rules.stet, and an enlarged preview in src/enlarging_rules.stet. The proofs take those definitions on trust, so the floor and the refusals are also tested against a separate, plain model (tests/model.tests).
 
