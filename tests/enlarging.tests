@@ -1,5 +1,5 @@
 import overview { Extent, Layout, Options, Preview, Rect, Window, arrange }
-import ./helpers { arranged, corner_windows, not_afresh, numbered, small_screen }
+import ./helpers { arranged, corner_windows, inside_margins, not_afresh, numbered, small_screen }
 
 fn enlarged(layout: Layout, id: Int, pixels: Int) -> Preview {
   layout.enlarged(id, pixels) else panic("it's open")
@@ -46,6 +46,21 @@ test "its caption stays centered below it" {
   expect window.id == 1 and row == 0
   expect frame == Rect(334, 190, 332, 221) and caption == Rect(450, 417, 100, 20)
   expect bounds == Rect(334, 190, 332, 247)
+}
+
+test "a caption that an odd pixel has nudged doesn't turn back" {
+  windows = [
+    Window { id: 1, frame: Rect(0, 0, 1400, 900), caption: Extent(180, 20) },
+    Window { id: 2, frame: Rect(700, 100, 1200, 800), caption: Extent(90, 20), group: 7 },
+    Window { id: 3, frame: Rect(1500, 600, 200, 100), group: 7 },
+  ]
+
+  layout = arrange(windows, inside_margins, Options { trim_captions_to: 200 })
+  expect layout.preview(2)?.frame == Rect(943, 318, 753, 502)
+  expect layout.preview(2)?.caption.x == 1274
+  expect enlarged(layout, 2, each(1..=20)).caption.x == 1275
+  Preview { frame, caption, .. } = enlarged(layout, 2, 20)
+  expect frame == Rect(933, 312, 773, 515) and caption == Rect(1275, 833, 90, 20)
 }
 
 test "a trimmed caption keeps its size" {

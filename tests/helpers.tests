@@ -2,6 +2,7 @@ import overview { Extent, Layout, Options, Rect, Update, Window, arrange }
 import random
 
 pub const screen = Rect(0, 0, 1920, 1080)
+pub const inside_margins = Rect(40, 40, 1840, 1000)
 
 pub const small_screen = Rect(0, 0, 1000, 600)
 pub const gap_of_20 = Options { gap: 20 }
