@@ -1,5 +1,6 @@
 // Rules about several calls of the package.
 import ./overview { Direction, Growth, Layout }
+import ./src/enlarging_rules { is_caption_steady }
 import ./src/leeway { Leeway, sides_only_move_out }
 import ./src/rules { is_inside, lies_toward }
 
@@ -48,5 +49,15 @@ pub proof fn more_pixels_cover_fewer(layout: Layout, id: Int, fewer: Growth, mor
       and layout.enlarged(id, fewer) is some(small)
       and layout.enlarged(id, more) is some(large) {
     sides_only_move_out(Leeway(layout.previews, at, layout.area), small, fewer, large, more)
+  }
+}
+
+// From one pixel to the next, a caption only moves sideways as far as it must to stay centered.
+pub proof fn captions_hold_still(layout: Layout, id: Int, pixels: Growth) {
+  require pixels > 0
+
+  claim if layout.enlarged(id, pixels - 1) is some(was)
+      and layout.enlarged(id, pixels) is some(now) {
+    is_caption_steady(now, was)
   }
 }

@@ -49,6 +49,18 @@ pub spec fn is_enlargement(now: Preview, was: Preview) -> Bool {
       == was.caption.y - was.frame.y - was.frame.height
 }
 
+// Whether the caption is where it was from side to side, or else has moved as little as brings it
+// within half a pixel of the frame's center.
+pub spec fn is_caption_steady(now: Preview, was: Preview) -> Bool {
+  off_center = 2 * (now.caption.x - now.frame.x) + now.caption.width - now.frame.width
+
+  // It's not steady if it could have stopped a pixel sooner.
+  moved = now.caption.x - was.caption.x
+  -1 <= off_center <= 1
+    and (moved <= 0 or off_center - 2 < -1)
+    and (moved >= 0 or off_center + 2 > 1)
+}
+
 // Whether no pixel is in both.
 spec fn are_apart(a: Rect, b: Rect) -> Bool {
   min(a.x + a.width, b.x + b.width) <= max(a.x, b.x)

@@ -182,6 +182,18 @@ test "it keeps the rules at every size, and covers each smaller one" (seed: u32)
   }
 }
 
+test "from one pixel to the next, a caption only moves as far as it must" (seed: u32) {
+  layout = draw_overview(seed)
+  for was in layout.previews {
+    var last = was
+    for pixels in 1..=120 {
+      now = layout.enlarged(was.window.id, pixels) else panic("it's open")
+      expect now.caption == caption_under(now.frame, last)
+      last = now
+    }
+  }
+}
+
 test "any input keeps the rules" (
   windows: [Window],
   area: Rect,
