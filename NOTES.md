@@ -22,6 +22,7 @@
 15. An enlarged preview covers all of the ordinary one, and keeps rules 2 to 5 and 10 among the other, ordinary previews.
 16. Asking for more pixels never gives me a smaller preview.
 17. Asking for an enlarged preview changes nothing in the overview.
+18. From one pixel to the next, an enlarged preview's caption stays where it was from side to side, unless that would leave it more than half a pixel off center. Then it moves as little as it must.
 
 ## Other rules that a user would notice
 - In a new overview, among windows without a group, one whose center is higher is never put in a lower row. A group counts as being at the mean of its members' centers. `:no_room` means that no rows in that order fit, even if a shuffled order would.
@@ -46,5 +47,5 @@
 - While the scale holds, only the window's own row moves sideways, by at most its new width plus the gap. No other preview moves up or down by more than its new height plus the gap. Both count its caption.
 - An opening or a change arranges afresh only if the overview is empty, if nothing fits at any scale, or if a fall would break rule 13. It only fails for lack of room if that new overview is refused. Opening an id that's already there is a duplicate.
 - An enlarged preview may use any empty space, and not only the gap. It may touch another preview or caption, and its `bounds` may overlap another's. It never reaches past the near side of the next preview in its row.
-- Its caption only moves sideways as far as it must to stay centered, to within half a pixel. It never passes through another preview or caption on its way down, even one that only an odd pixel nudges it over. One with no width or height isn't drawn, so only the area stops it, and it's in nothing's way. Nor is such a preview in another row.
+- Its caption never passes through another preview or caption on its way down, even one that only an odd pixel nudges it over. One with no width or height isn't drawn, so only the area stops it, and it's in nothing's way. Nor is such a preview in another row.
 - Each preview is enlarged as if it were the only one, so two that are enlarged at once may overlap.

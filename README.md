@@ -108,7 +108,7 @@ For an enlarged preview, in any of those layouts:
 - There is one exactly when the window is open, and it has the same window and row. Asking can't change the layout, which the call only reads.
 - It covers the ordinary preview, and the one for any fewer pixels (proved.stet). With zero pixels, it has the ordinary frame and caption.
 - Its longer side grows by at most the pixels, and never past life size. Its shorter side is rounded as for any preview.
-- Its caption keeps its size and its distance below, and is centered to within half a pixel.
+- Its caption keeps its size and its distance below, and is centered to within half a pixel. From one pixel to the next, it only moves sideways as far as it must for that (proved.stet).
 - It and its caption are inside the area, and it keeps its place in the row.
 - Neither overlaps another window's ordinary preview or caption. Two previews that are enlarged at once can overlap.
 - If it has room, it grows by all of the pixels and stays centered, with an odd pixel to the right or the bottom. It has room if it wouldn't pass life size, and half of the pixels, rounded up, is no more than the gap or the distance from its `bounds` to any edge of the area. Without that room, as for any preview at the area's edge, it isn't proved to grow at all.

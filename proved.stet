@@ -60,4 +60,10 @@ pub proof fn captions_hold_still(layout: Layout, id: Int, pixels: Growth) {
       and layout.enlarged(id, pixels) is some(now) {
     is_caption_steady(now, was)
   }
+
+  if layout.previews.find_where(preview => preview.window.id == id) is some(at)
+      and layout.enlarged(id, pixels - 1) is some(was)
+      and layout.enlarged(id, pixels) is some(now) {
+    sides_only_move_out(Leeway(layout.previews, at, layout.area), was, pixels - 1, now, pixels)
+  }
 }

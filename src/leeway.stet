@@ -1,7 +1,9 @@
 // Enlarges one preview into the empty space around it.
 part proofs/leeway
 
-import ./enlarging_rules { has_length, has_room_to_grow, is_centered_on, is_enlargement, side_at }
+import ./enlarging_rules {
+  has_length, has_room_to_grow, is_caption_steady, is_centered_on, is_enlargement, side_at,
+}
 import ./geometry { Extent, Length, Rect, doubled_center_x }
 import ./preview { Preview }
 import ./rules { is_above, is_in_reading_order, is_inside, is_left_of, is_miniature }
@@ -259,13 +261,30 @@ pub fn Leeway.enlarge(self, pixels: Int) -> Preview {
   (wider, taller) = (picture.width - frame.width, picture.height - frame.height)
 
   // Half of the growth goes to the left and half to the top, as far as there's leeway for that.
-  leftward = (wider / 2).clamp(
+  (leftward, upward) = (@leftward(wider), (taller / 2).clamp(taller - @down, @up))
+  @preview.reframed(
+    Rect(frame.x - leftward, frame.y - upward, picture.width, picture.height),
+    @caption_shift(wider),
+  )
+}
+
+fn Leeway.leftward(self, wider: Int) -> Int {
+  require 0 <= wider <= @most_across()
+
+  (wider / 2).clamp(
     max(wider - @right, (wider - @lean_right()).ceil_div(2)),
     min(@left, (wider + @lean_left()) / 2),
   )
+}
 
-  upward = (taller / 2).clamp(taller - @down, @up)
-  @preview.reframed(Rect(frame.x - leftward, frame.y - upward, picture.width, picture.height))
+// How far to the right the caption has gone. At every other width, only one place centers it. At
+// the widths between, that place still does, so it stays there.
+fn Leeway.caption_shift(self, wider: Int) -> Int {
+  require 0 <= wider <= @most_across()
+
+  if wider == 0 { return 0 }
+  exact = wider - (wider + @off_center()) % 2
+  (exact + @off_center()) / 2 - @leftward(exact)
 }
 
 // Its size with as many of these pixels as there's room for.

@@ -36,7 +36,7 @@ test "an odd pixel goes to the right, though that nudges the caption over a prev
 test "a caption that's been nudged over a preview stops on top of it" {
   leeway = Leeway([square(0, 300, 0, Extent(51, 20)), square(1, 375, 146)], 0, area)
   expect leeway.enlarge(19).caption == Rect(325, 125, 51, 20)
-  expect leeway.enlarge(each(20, 21, 22)).caption == Rect(324, 126, 51, 20)
+  expect leeway.enlarge(each(20, 21, 22)).caption == Rect(325, 126, 51, 20)
 }
 
 test "one that can only grow leftward isn't nudged, and passes such a preview" {

@@ -51,15 +51,13 @@ internal fn Preview.moved(self, across: Int, down: Int, row: Size) -> Preview {
   }
 }
 
-// The same preview in another frame. Its caption keeps its size and its distance below, and only
-// moves sideways as far as it must to stay centered.
-internal fn Preview.reframed(self, frame: Rect) -> Preview {
+// The same preview in another frame. Its caption keeps its size and its distance below, and moves
+// this far to the right.
+internal fn Preview.reframed(self, frame: Rect, across: Int) -> Preview {
   proved require is_miniature(frame.width, frame.height, @window.frame)
-  proved require can_follow(@caption, @frame, frame)
+  proved require can_follow(@caption, across, @frame, frame)
 
-  doubled_x = doubled_center_x(frame) - @caption.width
-  x = Int(@caption.x).clamp(doubled_x.floor_div(2), doubled_x.ceil_div(2))
-  caption = shifted(@caption, x - @caption.x, frame.bottom() - @frame.bottom())
+  caption = shifted(@caption, across, frame.bottom() - @frame.bottom())
   (left, right) = (min(frame.x, caption.x), max(frame.right(), caption.right()))
   bounds = Rect(left, frame.y, right - left, caption.bottom() - frame.y)
   Preview { ..self, frame, caption, bounds }
@@ -79,10 +77,10 @@ spec fn can_shift(rect: Rect, across: Int, down: Int) -> Bool {
     and rect.y + rect.height + down < 1 << 31
 }
 
-// Whether a caption and its frame would still fit in one rectangle, once it's centered below `now`.
-spec fn can_follow(caption: Rect, was: Rect, now: Rect) -> Bool {
-  doubled_x = doubled_center_x(now) - caption.width
+// Whether moving this far would center a caption below `now`, and both would fit in one rectangle.
+spec fn can_follow(caption: Rect, across: Int, was: Rect, now: Rect) -> Bool {
   down = now.y + now.height - was.y - was.height
-  x = max(doubled_x.floor_div(2), min(caption.x, doubled_x.ceil_div(2)))
-  can_shift(caption, x - caption.x, down) and caption.y + caption.height + down - now.y < 1 << 31
+  -1 <= doubled_center_x(caption) + 2 * across - doubled_center_x(now) <= 1
+    and can_shift(caption, across, down)
+    and caption.y + caption.height + down - now.y < 1 << 31
 }

@@ -156,7 +156,7 @@ test "it's as large and as centered as it can be, until something diagonal is in
 ) {
   layout = draw_overview(seed)
   for was in layout.previews {
-    var expected = was.frame, swept = was.caption
+    var expected = was.frame, swept = was.caption, last = was
     for pixels in 0..=16 {
       long_side = was.frame.extent().long_side() + pixels
       expected = best_frame(layout, was, long_side, false) else expected
@@ -169,7 +169,8 @@ test "it's as large and as centered as it can be, until something diagonal is in
       }
 
       now = layout.enlarged(was.window.id, pixels) else panic("it's open")
-      expect now.frame == expected and now.caption == caption_under(expected, was)
+      expect now.frame == expected and now.caption == caption_under(expected, last)
+      last = now
     }
   }
 }

@@ -139,7 +139,7 @@ spec fn Leeway.is_largest(self, width: Int, height: Int, pixels: Int) -> Bool {
     and height == @preview.frame.height + @taller(grown)
     and @holds(grown)
     and every more: Size {
-      if grown < more <= pixels { not @holds(more) }
+      if grown < more and grown < pixels { not @holds(more) }
     }
 }
 
@@ -147,11 +147,10 @@ spec fn Leeway.is_largest(self, width: Int, height: Int, pixels: Int) -> Bool {
 pub spec fn Leeway.gives(self, now: Preview, pixels: Int) -> Bool {
   was = @preview.frame
   (wider, taller) = (now.frame.width - was.width, now.frame.height - was.height)
-  least_leftward = max(wider - @right, (wider - @lean_right()).ceil_div(2))
-  most_leftward = min(@left, (wider + @lean_left()) / 2)
   @allows(now)
     and @is_largest(now.frame.width, now.frame.height, pixels)
-    and was.x - now.frame.x == max(least_leftward, min(wider / 2, most_leftward))
+    and was.x - now.frame.x == @leftward(wider)
+    and now.caption.x - @preview.caption.x == @caption_shift(wider)
     and was.y - now.frame.y == max(taller - @down, min(taller / 2, @up))
 }
 
@@ -165,10 +164,24 @@ pub proof fn sides_only_move_out(
   require fewer <= more and leeway.gives(small, fewer) and leeway.gives(large, more)
 
   claim is_inside(small.frame, large.frame)
+  claim if more <= fewer + 1 { is_caption_steady(large, small) }
 
   // The longer side doesn't shrink, so neither side does, and then no edge moves inward.
   prove long_side_of(small.frame) <= long_side_of(large.frame)
 
   sides_lag(small, long_side_of(large.frame) - long_side_of(small.frame))
   prove small.frame.width <= large.frame.width and small.frame.height <= large.frame.height
+  prove long_side_of(large.frame) - long_side_of(small.frame) <= more - fewer
+  if large.frame.width == small.frame.width + 1 {
+    one_side_moves(leeway, large.frame.width - leeway.preview.frame.width)
+  }
+}
+
+// A pixel of width goes to one side or the other, and the caption stays if it can.
+proof fn one_side_moves(leeway: Leeway, wider: Int) {
+  require 0 < wider <= leeway.most_across()
+
+  claim 0 <= leeway.leftward(wider) - leeway.leftward(wider - 1) <= 1
+  claim (wider + leeway.off_center()) % 2 == 0
+    or leeway.caption_shift(wider) == leeway.caption_shift(wider - 1)
 }
