@@ -1,5 +1,8 @@
-import overview { Extent, Layout, Rect, Window }
-import ./helpers { arranged, corner_windows, frames_by_id, ids_by_row, not_afresh, numbered }
+import overview { Extent, Layout, Rect, Window, arrange }
+import ./helpers {
+  arranged, captioned, corner_windows, frames_by_id, ids_by_row, inside_margins, not_afresh,
+  numbered, screen,
+}
 
 fn changed(layout: Layout, id: Int, frame: Rect) -> Layout {
   not_afresh(layout.with_changed(Window { id, frame }))
@@ -75,4 +78,35 @@ test "a new group moves nothing, but draws the next newcomer" {
   expect frames_by_id(layout) == corner_frames()
   newcomer = Window { id: 4, frame: Rect(350, 20, 300, 200), group: 1 }
   expect ids_by_row(not_afresh(layout.with_opened(newcomer))) == [[0, 1], [2, 4, 3]]
+}
+
+const quarters = captioned([
+  Rect(0, 0, 900, 500),
+  Rect(960, 0, 900, 500),
+  Rect(0, 540, 900, 500),
+  Rect(960, 540, 900, 500),
+])
+
+test "restoring a maximized window arranges afresh, if the previews would stay small" {
+  first = arrange(quarters, inside_margins)
+  expect frames_by_id(first).all(frame => frame.extent() == Extent(832, 462))
+  maximized = not_afresh(first.with_changed(Window { ..quarters[0], frame: screen }))
+  expect frames_by_id(maximized).map(frame => frame.width) == [1124, 526, 526, 526]
+  update = maximized.with_changed(quarters[0])
+  expect update.is_afresh and update.layout == first
+}
+
+test "a window that shrinks doesn't, while the others keep the overview above the floor" {
+  first = arrange(quarters, inside_margins)
+  layout = not_afresh(first.with_changed(Window { ..quarters[0], frame: Rect(0, 0, 450, 250) }))
+  expect frames_by_id(layout)[0] == Rect(277, 156, 416, 231)
+  expect layout.previews[1..] == first.previews[1..]
+}
+
+test "nor does a change to an overview that closes have left under the floor" {
+  windows = captioned([screen; 10])
+  var layout = arrange(windows, inside_margins)
+  for id in 3..=10 { layout = layout.without(id) }
+  layout = not_afresh(layout.with_changed(Window { ..windows[0], frame: Rect(0, 0, 960, 540) }))
+  expect frames_by_id(layout) == [Rect(617, 477, 221, 124), Rect(972, 415, 442, 249)]
 }

@@ -22,6 +22,13 @@ pub fn numbered(frames: [Rect]) -> List<Window> {
   List.filled_by(frames.size, id => Window { id, frame: frames[id] })
 }
 
+// Ids count from 1, and each window has a caption of an everyday size.
+pub fn captioned(frames: [Rect]) -> List<Window> {
+  List.filled_by(frames.size, at => {
+    Window { id: at + 1, frame: frames[at], caption: Extent(150, 20) }
+  })
+}
+
 // An untidy desktop, where some windows are maximized, some are tiny and some hang off the screen.
 pub fn desktop(seed: u32, count: Size) -> List<Window> {
   var rng = random.new(seed), windows = List<Window>()
