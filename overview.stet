@@ -237,6 +237,7 @@ pub fn Layout.with_opened(self, window: Window) -> Update fails Problem {
 // Returns the layout after a window gets a new rectangle, caption or group. It stays in its row,
 // and room is made as for an opening. If no window has its id, nothing changes.
 pub fn Layout.with_changed(self, window: Window) -> Update fails Problem {
+  spec was_open = @previews.map(each => each.window)
   spec now_open =
     @previews.map(each => if each.window.id == window.id { window } else { each.window })
 
@@ -245,6 +246,11 @@ pub fn Layout.with_changed(self, window: Window) -> Update fails Problem {
     result.layout.is_steady(self, @previews.without(at), window, now_open)
       and result.layout.position(window.id) is some(to)
       and keeps_rows(@previews, at, result.layout.previews, to)
+  }
+
+  // It never takes an overview from four fifths of the best length, or more, to under it.
+  claim if succeeds and reaches_floor(@previews, was_open, @area, @options) {
+    reaches_floor(result.layout.previews, now_open, @area, @options)
   }
 
   claim if succeeds and result.is_afresh { result.layout == arrange(now_open, @area, @options) }

@@ -61,9 +61,12 @@ fn expect_step(before: Layout, scale: Scale, window: Window, options: Options) -
     .first_where(each => { possible.any(place => place.fits(each, area, options)) })
 
   floor = 4 * (best_length(windows, area, options) else 0)
+
+  // The floor binds a fall in scale, and any change to an overview that wasn't under it.
+  is_bound = before.preview(window.id) is not none and is_at_floor(before, options)
   if not before.previews.is_empty()
       and highest is some(next)
-      and (next == scale or 5 * next.long_side(life_size(windows)) >= floor) {
+      and ((next == scale and not is_bound) or 5 * next.long_side(life_size(windows)) >= floor) {
     after = not_afresh(open_or_change(before, window))
     expect_rules(after, windows, area, options)
     expect after.previews.all(each => each.frame.extent() == next.picture(each.window))
@@ -92,6 +95,11 @@ fn expect_step(before: Layout, scale: Scale, window: Window, options: Options) -
 
   expect open_or_change(before, window) == Update { layout: fresh, is_afresh: true }
   (fresh, scale_of_new(fresh, options))
+}
+
+fn is_at_floor(layout: Layout, options: Options) -> Bool {
+  windows = layout.previews.map(preview => preview.window)
+  5 * longest(layout) >= 4 * (best_length(windows, layout.area, options) else 0)
 }
 
 fn expect_centered_rows(layout: Layout) {
