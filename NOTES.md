@@ -17,7 +17,7 @@
 10. A caption has all the room that its text needs, unless I asked for it to be trimmed.
 11. No call crashes or hangs my program.
 12. Unless I'm told that it was arranged afresh, an opening or a change leaves the other previews in their order, with their companions in a row, and none larger.
-13. An opening or a change never lowers the scale so far that the longest preview is under four fifths of the best length.
+13. An opening or a change never lowers the scale so far that the longest preview is under four fifths of the best length. Nor does a change, in any way, take an overview from four fifths of the best length, or more, to under it.
 14. Rules 1 to 5, 7 and 10 hold after any mix of openings, changes and closes.
 15. An enlarged preview covers all of the ordinary one, and keeps rules 2 to 5 and 10 among the other, ordinary previews.
 16. Asking for more pixels never gives me a smaller preview.
@@ -45,7 +45,8 @@
 - A window that's opened or changed is centered in the height of its row, even if the row has to move for it.
 - A changed window stays in its row, where its new center decides its place, and on a tie it stays put. The others move as little as they can, and then its preview's center does. Changing a window to what it is, or changing an unknown id, does nothing.
 - While the scale holds, only the window's own row moves sideways, by at most its new width plus the gap. No other preview moves up or down by more than its new height plus the gap. Both count its caption.
-- An opening or a change arranges afresh only if the overview is empty, if nothing fits at any scale, or if a fall would break rule 13. It only fails for lack of room if that new overview is refused. Opening an id that's already there is a duplicate.
+- An opening or a change arranges afresh only if the overview is empty, if nothing fits at any scale, or if it would otherwise break rule 13. It only fails for lack of room if that new overview is refused. Opening an id that's already there is a duplicate.
+- If no cut of an overview's top-to-bottom order would fit, it has no best length, and doesn't count as under the floor.
 - An enlarged preview may use any empty space, and not only the gap. It may touch another preview or caption, and its `bounds` may overlap another's. It never reaches past the near side of the next preview in its row.
 - Its caption never passes through another preview or caption on its way down, even one that only an odd pixel nudges it over. One with no width or height isn't drawn, so only the area stops it, and it's in nothing's way. Nor is such a preview in another row.
 - Each preview is enlarged as if it were the only one, so two that are enlarged at once may overlap.

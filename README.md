@@ -55,7 +55,7 @@ For a minimized window, pass the rectangle that it would be restored to. Some sy
 | `layout.neighbor(id, direction)` | The id to the `:left` or `:right` in the same row, or of the nearest center one row `:up` or `:down`, where a tie goes to the left. It's none at an edge. |
 | `layout.without(id)` | The layout after that window is closed. The rest of its row slides over the hole, or the other rows do if it was alone. Nothing grows, so call `arrange` again when the person has finished closing windows. |
 | `layout.with_opened(window)` | An `Update`, which has the `layout` after that window opens, and says whether it `is_afresh`. The window joins a row or starts one. It fails with `:duplicate_id(id)`, or with `:no_room` if it has to arrange afresh and that's refused. |
-| `layout.with_changed(window)` | The same, after the window with that id gets a new rectangle, caption or group. It stays in its row. An unknown id changes nothing. |
+| `layout.with_changed(window)` | The same, after the window with that id gets a new rectangle, caption or group. It stays in its row, unless that's afresh. An unknown id changes nothing. |
 
 | Option | Default | Meaning |
 |-|-|-|
@@ -68,7 +68,7 @@ The package deals the windows into rows from top to bottom, with a group's membe
 
 That mix has a floor. Of all the ways to cut that order into rows, take the one that allows the largest previews, counting captions, gaps and the recognizable size. The longest side of any preview there is the *best length*. In a new overview, **the longest side of any preview is at least four fifths of the best length**, even if a group has to take several rows for it.
 
-An opening or a change keeps the overview steady. The window is drawn at the overview's *scale*: the factor that the others were shrunk by, and the size at which small ones stop. The others slide as little as they can to make room. A newcomer prefers a row with a member of its group, then the place that moves the others least, and then the one nearest its window. If sliding isn't enough, the scale falls for all previews, as little as will do. The answer is only a new overview if that would take the longest preview under four fifths of the best length, if nothing fits, or if the overview was empty.
+An opening or a change keeps the overview steady. The window is drawn at the overview's *scale*: the factor that the others were shrunk by, and the size at which small ones stop. The others slide as little as they can to make room. A newcomer prefers a row with a member of its group, then the place that moves the others least, and then the one nearest its window. If sliding isn't enough, the scale falls for all previews, as little as will do. The answer is only a new overview if that would take the longest preview under four fifths of the best length, if nothing fits, or if the overview was empty. A change also arranges afresh if the overview was at four fifths of the best length or more, and would now be under four fifths of the new one, as when a maximized window is restored.
 
 An enlarged preview spreads into the gap and any other empty space, and the others don't make way. If it reaches the area's edge, or another preview or caption, it grows away from that, and so goes off center. **It stops growing when it's hemmed in, or at life size.** So mark the selection in some other way too, as the demo does with an outline, since a preview that's already at life size doesn't swell.
 
@@ -100,7 +100,8 @@ For an opening or a change:
 - If it says that it arranged afresh, the layout is exactly what `arrange` gives for the windows now open. Opening into an empty overview always does.
 - Otherwise the other previews keep their order and their companions in a row, none is larger, and a changed window stays in its row. Every preview is drawn at one scale, which never rises, and which a close doesn't alter.
 - If that scale holds, the others keep their sizes. Only the window's row moves sideways, by at most its width plus the gap, and nothing else moves up or down by more than its height plus the gap. Both count its caption.
-- If the scale falls, the longest preview is at least four fifths of the best length. The code checks that on every such call, and arranges afresh if it isn't. There's no such floor while the scale holds, or after a close, so previews can stay small once the room is free again.
+- If the scale falls, the longest preview is at least four fifths of the best length. The code checks that on every such call, and arranges afresh if it isn't.
+- A change never takes an overview from four fifths of the best length, or more, to under it. That's checked on every call in the same way. There's no such floor for a close, or for an opening while the scale holds, and an overview that they leave under it can stay there.
 - Opening reports a duplicate exactly when the id is already there. Neither call fails with `:no_room` unless `arrange` would.
 - Changing an unknown id, or a window to what it is, returns the same layout.
 

@@ -23,7 +23,7 @@ import ./src/rules {
   is_nearest_in_row, is_next_toward, is_shared_id, lies_toward, skips_no_row,
 }
 import ./src/scaling { Scaling }
-import ./src/search { best_previews }
+import ./src/search { best_previews, meets_floor }
 import ./src/size_rules { can_fit, is_to_scale, long_side_of, reaches_floor }
 import ./src/spots {
   is_new_among, lift_out, lifting_hides_nothing, spot_for_change, spots_for_newcomer,
@@ -235,7 +235,8 @@ pub fn Layout.with_opened(self, window: Window) -> Update fails Problem {
 }
 
 // Returns the layout after a window gets a new rectangle, caption or group. It stays in its row,
-// and room is made as for an opening. If no window has its id, nothing changes.
+// and room is made as for an opening, unless that would take the overview under four fifths of the
+// best length. Then it's arranged afresh. If no window has its id, nothing changes.
 pub fn Layout.with_changed(self, window: Window) -> Update fails Problem {
   spec was_open = @previews.map(each => each.window)
   spec now_open =
@@ -273,7 +274,17 @@ pub fn Layout.with_changed(self, window: Window) -> Update fails Problem {
   spots = [spot_for_change(@previews, at, window)]
   prove windows == now_open
   proof lifting_hides_nothing(@previews, at, others, window, @gap)
-  @settle(Arrival { window, others, spots, target, area: @area, options: @options }, windows)
+  update =
+    @settle(Arrival { window, others, spots, target, area: @area, options: @options }, windows)
+
+  // Even while the scale holds, the longest preview can shrink, or the best length can rise.
+  if not update.is_afresh
+      and not meets_floor(update.layout.previews, windows, @area, @options)
+      and meets_floor(@previews, @windows(), @area, @options) {
+    return @afresh(windows)
+  }
+
+  update
 }
 
 // Whether this is `before` with a preview of the window among the others. Either the scale holds
@@ -312,6 +323,10 @@ fn Layout.settle(self, arrival: Arrival, windows: [Window]) -> Update fails Prob
   }
 
   claim if succeeds and result.is_afresh { result.layout == arrange(windows, @area, @options) }
+  claim if succeeds and result.is_afresh {
+    reaches_floor(result.layout.previews, windows, @area, @options)
+  }
+
   claim if fails {
     (fails :no_room) and not can_fit(windows, @area, @options, 1)
   }

@@ -60,18 +60,19 @@ pub fn Scaling.new(windows: [Window], previews: [Preview], options: Options) -> 
 
   Scaling {
     life_size: Sizer(windows, options).life_size,
-    zoom: zoom_of(previews),
+    zoom: max(1, longest_of(previews)),
     stop: options.recognizable_size,
   }
 }
 
-fn zoom_of(previews: [Preview]) -> Zoom {
-  claim result == max(1, longest_preview(previews))
+// The longest side of any preview.
+pub fn longest_of(previews: [Preview]) -> Length {
+  claim result == longest_preview(previews)
 
-  var zoom: Zoom = 1
-  for preview in previews { zoom = max(zoom, preview.frame.extent().long_side()) }
+  var longest: Length = 0
+  for preview in previews { longest = max(longest, preview.frame.extent().long_side()) }
 
-  zoom
+  longest
 }
 
 pub fn Scaling.tile(self, window: Window, options: Options) -> Tile {

@@ -13,11 +13,12 @@ import ./rows { Stage, smaller_zoom_can_fit, smaller_zoom_fits }
 import ./rules {
   fit_in_one_row, has_distinct_ids, is_captioned, is_in_reading_order, is_inside, skips_no_row,
 }
+import ./scaling { longest_of }
 import ./score { score }
 import ./size_rules {
   can_fit, is_to_scale, long_side_of, longest_preview, longest_window, reaches_floor,
 }
-import ./tightest { Wrapping, tightest_rows, tightest_whole_groups }
+import ./tightest { Wrapping, tightest_rows, tightest_whole_groups, wrap_windows }
 import ./tile { Sizer, Zoom }
 
 // Row counts are tried up to this far on each side of the one that allows the largest previews.
@@ -45,7 +46,7 @@ pub fn best_previews(windows: [Window], area: Rect, options: Options) -> List<Pr
   // The score will trade any amount of size for short moves and whole groups, so there's a floor.
   floor = floor_under(best)
   proof smaller_zoom_fits(stage, ordered, best.breaks, floor, best.zoom)
-  if reaches(favorite, floor) { return favorite }
+  if longest_of(favorite) >= floor { return favorite }
   reaching = finalists(stage, ordered, proposed, floor)
   prove not reaching.is_empty() and stage.cut_fits(ordered, reaching[0], floor)
   highest_scoring(stage, ordered, reaching)
@@ -55,13 +56,21 @@ pub fn best_previews(windows: [Window], area: Rect, options: Options) -> List<Pr
 // length.
 pub fn meets_floor(previews: [Preview], windows: [Window], area: Rect, options: Options) -> Bool {
   proved require has_distinct_ids(windows) and not windows.is_empty()
-  claim if result { reaches_floor(previews, windows, area, options) }
+  claim result == reaches_floor(previews, windows, area, options)
 
+  // There's no need to find the best length, but only to try the least that would be too long.
+  too_long = 5 * longest_of(previews) / 4 + 1
+  if windows.all(window => window.frame.extent().long_side() < too_long) { return true }
   stage = stage_for(windows, area, options)
   ordered = top_to_bottom(windows, Anchors(windows))
   proof stage_is_faithful(stage, ordered, windows, area, options)
-  best = tightest_rows(stage, ordered) else return true
-  reaches(previews, floor_under(best))
+  prove every zoom in too_long..stage.sizer.life_size + 1 {
+    if stage.can_fit(ordered, zoom) { stage.can_fit(ordered, too_long) }
+  } by {
+    smaller_zoom_can_fit(stage, ordered, too_long, zoom)
+  }
+
+  wrap_windows(stage, ordered, too_long) is none
 }
 
 fn stage_for(windows: [Window], area: Rect, options: Options) -> Stage {
@@ -72,10 +81,6 @@ fn stage_for(windows: [Window], area: Rect, options: Options) -> Stage {
 
 // A zoom is the length of the longest preview, which makes the best zoom the best length.
 fn floor_under(best: Wrapping) -> Zoom { (4 * best.zoom).ceil_div(5) }
-
-fn reaches(previews: [Preview], floor: Zoom) -> Bool {
-  previews.any(preview => preview.frame.extent().long_side() >= floor)
-}
 
 fn highest_scoring(stage: Stage, windows: [Window], proposed: [List<Size>]) -> List<Preview>? {
   proved require stage.sizer.is_for(windows) and stage.gap == stage.sizer.options.gap

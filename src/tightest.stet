@@ -39,7 +39,8 @@ pub fn tightest_rows(stage: Stage, windows: [Window]) -> Wrapping? {
   Wrapping { breaks: try wrap_windows(stage, windows, search.low), zoom: search.low }
 }
 
-fn wrap_windows(stage: Stage, windows: [Window], zoom: Zoom) -> List<Size>? {
+// Returns none if no rows fit at this zoom.
+pub fn wrap_windows(stage: Stage, windows: [Window], zoom: Zoom) -> List<Size>? {
   proved require not windows.is_empty()
   claim if result is some(breaks) { stage.cut_fits(windows, breaks, zoom) }
   claim (result is not none) == stage.can_fit(windows, zoom)

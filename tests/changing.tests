@@ -110,3 +110,16 @@ test "nor does a change to an overview that closes have left under the floor" {
   layout = not_afresh(layout.with_changed(Window { ..windows[0], frame: Rect(0, 0, 960, 540) }))
   expect frames_by_id(layout) == [Rect(617, 477, 221, 124), Rect(972, 415, 442, 249)]
 }
+
+test "exactly four fifths of the best length is enough" {
+  // The scale is a half, and the best length stays at the width of the screen, which is 1000.
+  windows = numbered([Rect(0, 0, 2000, 10)])
+  (width, is_afresh) = each((1600, false), (1599, true))
+  update = arranged(windows).with_changed(Window { id: 0, frame: Rect(0, 0, width, 10) })
+  expect update.is_afresh == is_afresh
+}
+
+test "a window with no size has a best length of nothing, which it isn't under" {
+  layout = changed(arranged(numbered([screen])), 0, Rect(5, 5, 0, 0))
+  expect frames_by_id(layout)[0].extent() == Extent(0, 0)
+}
