@@ -1,8 +1,10 @@
-import overview { Rect, Window, arrange }
-import ./helpers { Count, expect_rules, grouped_desktop, ids_by_row, numbered, screen }
+import overview { Extent, Rect, Window, arrange }
+import ./helpers {
+  Count, captioned, expect_rules, grouped_desktop, ids_by_row, inside_margins, numbered, screen,
+}
 
 fn with_groups(windows: [Window], groups: [Int?]) -> List<Window> {
-  windows.map(window => Window { ..window, group: groups[window.id] })
+  List.filled_by(windows.size, at => Window { ..windows[at], group: groups[at] })
 }
 
 test "a group is gathered into one row" {
@@ -31,6 +33,27 @@ test "a group never overrides the left-to-right order" {
 test "a large group takes several rows" {
   windows = numbered(List.filled(9, screen)).map(window => Window { ..window, group: 1 })
   expect ids_by_row(arrange(windows, screen)) == [[0, 1, 2], [3, 4, 5], [6, 7, 8]]
+}
+
+test "a group stays whole, if that gives previews as large and shorter moves" {
+  windows = captioned([
+    Rect(200, 0, 400, 800),
+    Rect(900, 200, 500, 500),
+    Rect(200, 200, 900, 600),
+    Rect(100, 100, 1200, 800),
+    Rect(500, 100, 1300, 700),
+  ])
+
+  layout = arrange(with_groups(windows, [0, 1, 2, 1, 2]), inside_margins)
+  expect ids_by_row(layout) == [[1, 3, 5], [4, 2]]
+  expect layout.preview(5)?.frame.width == 751
+}
+
+test "a group stays whole, if the sizes and the moves are the same either way" {
+  windows = with_groups(captioned([screen; 10]), [1, 2, 3, 3, 4, 4, 4, 4, 5, 6])
+  layout = arrange(windows, inside_margins)
+  expect ids_by_row(layout) == [[1, 2, 3, 4], [5, 6, 7, 8], [9, 10]]
+  expect layout.previews.all(preview => preview.frame.extent() == Extent(442, 249))
 }
 
 test "grouped windows are arranged by the rules, however they're stacked" (
