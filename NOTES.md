@@ -1,6 +1,7 @@
 # Notes
 
 ## Open questions
+- **How far apart can two total moves be, and "differ only by rounding"?** Previews are placed in whole pixels, so I allow half a pixel for each preview. The alternative is to allow only for the arithmetic, which would cut a group to save one pixel in all.
 - **What should an enlarged preview do when it can't have all that was asked for?** The ticket sets no limit, but growing on the spot can break rules 2 to 5, and those come first. So it slides away from the area's edge and from other previews and captions, and stops growing when it's hemmed in or at life size. A preview that's already at life size doesn't swell at all. The alternative is to exempt it from those rules, and draw it over the others.
 - **Should it jump to get around a corner?** It doesn't, since it's animated. If another preview or caption is diagonally in its way, it slides along the side of it that it meets, and never goes around the other side. So it can stop sooner, or be further off center, than a jump would allow.
 
@@ -23,6 +24,7 @@
 16. Asking for more pixels never gives me a smaller preview.
 17. Asking for an enlarged preview changes nothing in the overview.
 18. From one pixel to the next, an enlarged preview's caption stays where it was from side to side, unless that would leave it more than half a pixel off center. Then it moves as little as it must.
+19. In a new overview of up to 12 windows, no other cut of the top-to-bottom order cuts fewer groups, with a longest preview at least as long and a total move that's no longer.
 
 ## Other rules that a user would notice
 - In a new overview, among windows without a group, one whose center is higher is never put in a lower row. A group counts as being at the mean of its members' centers. `:no_room` means that no rows in that order fit, even if a shuffled order would.
@@ -30,7 +32,9 @@
 - The left-to-right order beats groups, so another window in the row can come between a group's members.
 - If the captions and gaps alone don't fit, the call fails. It never leaves a window out.
 - The order in which windows are passed doesn't matter. Windows whose centers are level are dealt into rows from the left. In a row, those whose centers are one above another keep the top-to-bottom order. The last ties go by id.
-- Above the floor, a group can be cut for larger previews or shorter moves, and every preview can be under the recognizable size when it needn't be.
+- A preview's move is the straight distance from its center to its window's place.
+- If several cuts would mend a break of rule 19, it takes the one that cuts the fewest groups, and then the best mix of size, moves and groups.
+- Above the floor, every preview can be under the recognizable size when it needn't be.
 - If the best mix of size, moves and groups is under the floor, then among the layouts that are tried and reach it, those that cut the fewest groups come first. If any layout reaches the floor with every group in one row, apart from groups that are too wide for a row at the floor, such a layout is chosen. If none does, the number of groups that are cut may not be the least possible.
 - A group may take several rows, and then in a new overview the rows between its first and last hold nothing else.
 - Spare room is used to keep previews near their windows, so rows aren't centered. A lone window that's inside the area, with room for its caption, doesn't move. Nor do windows without groups that are already laid out as previews would be, in centered rows, with captions of one height in each row.

@@ -68,11 +68,13 @@ The package deals the windows into rows from top to bottom, with a group's membe
 
 That mix has a floor. Of all the ways to cut that order into rows, take the one that allows the largest previews, counting captions, gaps and the recognizable size. The longest side of any preview there is the *best length*. In a new overview, **the longest side of any preview is at least four fifths of the best length**, even if a group has to take several rows for it.
 
+**With up to 12 windows, a new overview only cuts a group for larger previews or shorter moves.** Every cut of the order is tried, and none parts fewer groups with a longest preview at least as long and a total move that's no longer. A preview's move is the straight distance from its center to its window's place, and half a pixel for each preview is put down to rounding. With more than 12 windows, a group can be cut for nothing.
+
 An opening or a change keeps the overview steady. The window is drawn at the overview's *scale*: the factor that the others were shrunk by, and the size at which small ones stop. The others slide as little as they can to make room. A newcomer prefers a row with a member of its group, then the place that moves the others least, and then the one nearest its window. If sliding isn't enough, the scale falls for all previews, as little as will do. The answer is only a new overview if that would take the longest preview under four fifths of the best length, if nothing fits, or if the overview was empty. A change also arranges afresh if the overview was at four fifths of the best length or more, and would now be under four fifths of the new one, as when a maximized window is restored.
 
 An enlarged preview spreads into the gap and any other empty space, and the others don't make way. If it reaches the area's edge, or another preview or caption, it grows away from that, and so goes off center. **It stops growing when it's hemmed in, or at life size.** So mark the selection in some other way too, as the demo does with an outline, since a preview that's already at life size doesn't swell.
 
-Arranging a hundred windows takes about a millisecond, and 100,000 about two seconds (bench/main.stet). An opening or a change usually takes a fraction of that, and up to about twice as long if it arranges afresh. Enlarging takes about as long as a close. `preview`, `enlarged`, `neighbor` and `without` each go through the previews, so to visit them all, loop over `layout.previews`.
+Arranging a hundred windows takes about a millisecond, and 100,000 about two seconds (bench/main.stet). Twelve or fewer can take several milliseconds if a group is cut, which is still within a frame. An opening or a change usually takes a fraction of that, and up to about twice as long if it arranges afresh. Enlarging takes about as long as a close. `preview`, `enlarged`, `neighbor` and `without` each go through the previews, so to visit them all, loop over `layout.previews`.
 
 The demo draws a desktop, its overview, an enlarged preview, a close, an opening and a change: `stet build demo/main.stet -o tmp/demo && tmp/demo > tmp/demo.svg`.
 
@@ -120,6 +122,7 @@ Every call ends, and none panics, given enough memory. Building a value is the e
 
 ## What's only tested
 - Which of the layouts that reach the floor is chosen: that it fills the screen, stays near the windows' places and keeps groups together.
+- That with up to 12 windows, a group is only cut for larger previews or shorter moves. That's compared with laying out every cut (src/search.tests).
 - That windows which are already apart, in centered rows, stay where they are.
 - That when the floor rules out the best mix, every group stays in one row if that can reach the floor.
 - That a new overview's rows follow the top-to-bottom order, and that the order in which windows are passed doesn't matter.
@@ -128,4 +131,4 @@ Every call ends, and none panics, given enough memory. Building a value is the e
 - That an opening or a change finds room wherever there is some. So it's only tested that the scale falls no more than it must, and that nothing else arranges afresh.
 - Which place it takes, that the others move as little as they can, and that previews stay near where they were when the scale falls. These are compared with a plain model that tries every place (tests/steady_model.tests), though the least move is only compared while the scale holds.
 - That an enlarged preview which needs more than the gap, or meets the area's edge, is as large and as near to centered as it can be. That's compared with a plain model (tests/enlarging_model.tests) until something diagonal is in its way. How it slides along that is only tested by examples.
-- The speed. test/large.stet, test/growth.stet, test/steady.stet and test/enlarging.stet only catch a great slowdown.
+- The speed. test/large.stet, test/growth.stet, test/steady.stet and test/enlarging.stet only catch a great slowdown, and test/frame.stet holds a slow desktop of 12 windows to 16 ms.

@@ -70,6 +70,21 @@ pub fn outside_groups(breaks: [Size], windows: [Window]) -> List<Size> {
   moved
 }
 
+// All of the ways to break this many items.
+pub fn every_cut(count: Size) -> List<List<Size>> {
+  require count > 0
+  claim every breaks in result { is_cut(breaks, count) }
+
+  var cuts: List<List<Size>> = [[]]
+  for at in 1..count {
+    invariant every breaks in cuts { is_cut(breaks, at) }
+
+    cuts.append(cuts.map(breaks => breaks + [Size(at)]))
+  }
+
+  cuts
+}
+
 // How many groups these breaks spread over more than one row.
 pub fn groups_cut(breaks: [Size], windows: [Window]) -> Size {
   proved require is_cut(breaks, windows.size)
@@ -83,3 +98,4 @@ expect even_breaks([6, 2, 2, 2], 2) == [1]
 expect even_breaks([1, 1, 100], 3) == [2]
 expect natural_breaks([0, 5, 100, 110, 400], 3) == [2, 4]
 expect natural_breaks([0], 1).is_empty()
+expect every_cut(3) == [[], [1], [2], [1, 2]]

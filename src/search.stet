@@ -9,6 +9,7 @@ import ./input { Options, Window }
 import ./order { Anchors, top_to_bottom }
 import ./order_rules { is_top_to_bottom, only_one_order }
 import ./preview { Preview }
+import ./regroup { kinder_cut }
 import ./rows { Stage, smaller_zoom_can_fit, smaller_zoom_fits }
 import ./rules {
   fit_in_one_row, has_distinct_ids, is_captioned, is_in_reading_order, is_inside, skips_no_row,
@@ -41,15 +42,22 @@ pub fn best_previews(windows: [Window], area: Rect, options: Options) -> List<Pr
   best = try tightest_rows(stage, ordered)
   proof smaller_zoom_can_fit(stage, ordered, 1, best.zoom)
   proposed = proposals(stage, ordered, anchors, best)
-  favorite = try highest_scoring(stage, ordered, proposed)
+  var favorite = try highest_scoring(stage, ordered, proposed)
 
   // The score will trade any amount of size for short moves and whole groups, so there's a floor.
   floor = floor_under(best)
   proof smaller_zoom_fits(stage, ordered, best.breaks, floor, best.zoom)
-  if longest_of(favorite) >= floor { return favorite }
-  reaching = finalists(stage, ordered, proposed, floor)
-  prove not reaching.is_empty() and stage.cut_fits(ordered, reaching[0], floor)
-  highest_scoring(stage, ordered, reaching)
+  if longest_of(favorite) < floor {
+    reaching = finalists(stage, ordered, proposed, floor)
+    prove not reaching.is_empty() and stage.cut_fits(ordered, reaching[0], floor)
+    favorite = try highest_scoring(stage, ordered, reaching)
+  }
+
+  // Only a few cuts were proposed, and another may be as good and keep more groups whole.
+  kinder = kinder_cut(stage, ordered, favorite) else return favorite
+  prove longest_preview(favorite) <= stage.sizer.life_size
+  prove stage.cut_fits(ordered, kinder, max(1, longest_preview(favorite)))
+  stage.lay_out(ordered, kinder)
 }
 
 // Whether the longest preview is at least four fifths of the best length, or there's no such

@@ -56,6 +56,29 @@ test "a group stays whole, if the sizes and the moves are the same either way" {
   expect layout.previews.all(preview => preview.frame.extent() == Extent(442, 249))
 }
 
+test "moves that are only longer by rounding don't count against a whole group" {
+  // They're longer by a tenth of a pixel in all.
+  windows = captioned([
+    Rect(300, 200, 800, 700),
+    Rect(0, 600, 800, 200),
+    Rect(800, 100, 1000, 500),
+    Rect(1200, 200, 600, 300),
+  ])
+  layout = arrange(with_groups(windows, [1, 2, 0, 2]), inside_margins)
+  expect layout.preview(2)?.row == layout.preview(4)?.row
+}
+
+test "a group is still cut for moves that are shorter by more than rounding" {
+  // They're shorter by three pixels in all, and rounding accounts for two.
+  windows = captioned([
+    Rect(1100, 100, 700, 700),
+    Rect(0, 600, 600, 300),
+    Rect(600, 200, 1200, 700),
+    Rect(700, 200, 600, 800),
+  ])
+  expect ids_by_row(arrange(with_groups(windows, [0, 0, 2, 1]), inside_margins)) == [[3, 1], [2, 4]]
+}
+
 test "grouped windows are arranged by the rules, however they're stacked" (
   seed: u32,
   count: Count,

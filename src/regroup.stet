@@ -1,0 +1,94 @@
+// Finds out whether a new overview cuts a group for nothing, by trying every cut of a few windows.
+import ./breaks { every_cut, groups_cut }
+import ./cut_rules { is_cut }
+import ./input { Window }
+import ./preview { Preview }
+import ./rows { Stage }
+import ./scaling { longest_of }
+import ./score { mean_move, score }
+import ./size_rules { longest_preview }
+
+// Each window doubles the cuts, and those of this many can be tried within a frame.
+const max_windows = 12
+
+// Previews are placed in whole pixels, so each one's move may be this much longer by rounding.
+const rounding = 0.5
+
+type Rival { breaks: List<Size>, groups_cut: Size, longest: Int, mean_move: F64, score: F64 }
+
+// Returns a cut of the windows that beats these previews of them, and that no other cut beats.
+// Returns none if there's no such cut, or there are too many windows to look for one.
+pub fn kinder_cut(stage: Stage, windows: [Window], previews: [Preview]) -> List<Size>? {
+  proved require stage.sizer.is_for(windows) and previews.size == windows.size > 0
+  claim if result is some(breaks) {
+    stage.cut_fits(windows, breaks, max(1, longest_preview(previews)))
+  }
+
+  if windows.size > max_windows { return none }
+  first = Rival(stage, windows, breaks_of(previews), previews)
+  if first.groups_cut == 0 { return none }
+  zoom = max(1, longest_of(previews))
+  var rivals = List<Rival>()
+  for breaks in every_cut(windows.size) {
+    invariant every rival in rivals { stage.cut_fits(windows, rival.breaks, zoom) }
+
+    if groups_cut(breaks, windows) < first.groups_cut
+        and stage.allows(windows, breaks, zoom)
+        and stage.lay_out(windows, breaks) is some(laid_out) {
+      rivals.push(Rival(stage, windows, breaks, laid_out))
+    }
+  }
+
+  // Rounding can let a cut beat the winner though it doesn't beat the first.
+  var winner = try best_to_beat(first, rivals)
+  while best_to_beat(winner, rivals) is some(better) {
+    decreases winner.groups_cut
+    invariant stage.cut_fits(windows, winner.breaks, zoom)
+
+    winner = better
+  }
+
+  winner.breaks
+}
+
+fn best_to_beat(other: Rival, rivals: [Rival]) -> Rival? {
+  claim if result is some(best) {
+    best.groups_cut < other.groups_cut and any rival in rivals { rival.breaks == best.breaks }
+  }
+
+  try rivals.filter(rival => rival.beats(other)).min_by(rival => (rival.groups_cut, -rival.score))
+}
+
+fn Rival.beats(self, other: Rival) -> Bool {
+  @groups_cut < other.groups_cut
+    and @longest >= other.longest
+    and @mean_move <= other.mean_move + rounding
+}
+
+fn Rival.new(
+  stage: Stage,
+  windows: [Window],
+  take breaks: List<Size>,
+  previews: [Preview],
+) -> Rival {
+  proved require is_cut(breaks, windows.size)
+
+  Rival {
+    groups_cut: groups_cut(breaks, windows),
+    breaks,
+    longest: longest_of(previews),
+    mean_move: mean_move(previews, stage),
+    score: score(previews, stage),
+  }
+}
+
+fn breaks_of(previews: [Preview]) -> List<Size> {
+  claim is_cut(result, previews.size) or previews.is_empty()
+
+  var breaks = List<Size>()
+  for at in 1..previews.size {
+    if previews[at].row != previews[at - 1].row { breaks.push(at) }
+  }
+
+  breaks
+}
