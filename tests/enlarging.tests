@@ -1,5 +1,7 @@
 import overview { Extent, Layout, Options, Preview, Rect, Window, arrange }
-import ./helpers { arranged, corner_windows, inside_margins, not_afresh, numbered, small_screen }
+import ./helpers {
+  arranged, corner_windows, inside_margins, not_afresh, numbered, screen, small_screen,
+}
 
 fn enlarged(layout: Layout, id: Int, pixels: Int) -> Preview {
   layout.enlarged(id, pixels) else panic("it's open")
@@ -140,4 +142,35 @@ test "it can spread past the gap, into the space over a neighbor's wide caption"
   expect layout.preview(2)?.caption.x == 680
   frame = enlarged(layout, 1, 60).frame
   expect (frame.x, frame.right()) == (320, 700)
+}
+
+test "it keeps growing with its caption beside a lower preview" {
+  windows = [
+    Window { id: 1, frame: Rect(700, 700, 700, 300), caption: Extent(200, 20) },
+    Window { id: 2, frame: Rect(300, 0, 1200, 500), caption: Extent(100, 20) },
+    Window { id: 3, frame: Rect(600, 100, 600, 900), caption: Extent(200, 20) },
+    Window { id: 4, frame: screen, caption: Extent(50, 20) },
+  ]
+
+  layout = arrange(windows, inside_margins, Options { gap: 8 })
+  expect layout.preview(4)?.frame == Rect(776, 315, 927, 521)
+  Preview { frame, caption, .. } = enlarged(layout, 4, 40)
+  expect frame == Rect(768, 307, 967, 544) and caption == Rect(1226, 857, 50, 20)
+}
+
+test "it keeps growing past the level of a diagonal preview that it never meets" {
+  windows = numbered([
+    screen,
+    Rect(0, 200, 1100, 800),
+    Rect(600, 0, 900, 500),
+    Rect(500, 300, 1200, 400),
+    Rect(100, 300, 400, 600),
+    Rect(0, 100, 1400, 700),
+    Rect(0, 0, 900, 900),
+    Rect(1500, 300, 300, 300),
+  ])
+
+  layout = arrange(windows, inside_margins)
+  expect layout.preview(7)?.frame == Rect(1541, 424, 160, 160)
+  expect enlarged(layout, 7, 140).frame == Rect(1471, 308, 300, 300)
 }
