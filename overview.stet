@@ -10,7 +10,7 @@ must terminate
 import ./src/board { Target }
 import ./src/closing { close_up }
 import ./src/enlarging_rules {
-  fits_among, has_length, has_room_to_grow, is_centered_on, is_enlargement,
+  fits_among, has_length, has_room_to_grow, is_centered_on, is_enlargement, is_hemmed_in,
 }
 import ./src/geometry
 import ./src/homes { Homes }
@@ -147,6 +147,12 @@ pub fn Layout.enlarged(self, id: Int, pixels: Growth) -> Preview? {
   claim if result is some(now) and @preview(id) is some(was) {
     has_length(now, long_side_of(now.frame))
       and long_side_of(now.frame) <= long_side_of(was.frame) + pixels
+  }
+
+  // It only has fewer if it's hemmed in, or at life size.
+  claim if result is some(now) and @position(id) is some(at) {
+    has_length(now, long_side_of(@previews[at].frame) + pixels)
+      or is_hemmed_in(now, @previews, at, @area)
   }
 
   claim if result is some(now) and @preview(id) is some(was) and pixels == 0 {

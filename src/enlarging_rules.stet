@@ -88,3 +88,24 @@ pub spec fn fits_among(now: Preview, previews: [Preview], at: Int) -> Bool {
     }
   }
 }
+
+// Whether `now` could be drawn a pixel after `was`, in place of the preview at `at`.
+pub spec fn can_come_next(
+  now: Preview,
+  was: Preview,
+  previews: [Preview],
+  at: Int,
+  area: Rect,
+) -> Bool {
+  has_length(now, long_side_of(was.frame) + 1)
+    and is_enlargement(now, was)
+    and is_caption_steady(now, was)
+    and is_inside(now.frame, area)
+    and is_inside(now.caption, area)
+    and fits_among(now, previews, at)
+}
+
+// Whether no preview could. None is larger than life, so that's also true at life size.
+pub spec fn is_hemmed_in(preview: Preview, previews: [Preview], at: Int, area: Rect) -> Bool {
+  every longer: Preview { not can_come_next(longer, preview, previews, at, area) }
+}

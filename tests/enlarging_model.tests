@@ -120,6 +120,25 @@ fn best_frame(layout: Layout, was: Preview, long_side: Int, minds_diagonals: Boo
   try frames.first_where(frame => is_clear(layout, was, frame, minds_diagonals))
 }
 
+// Whether no preview a pixel longer could cover `now` and keep the rules.
+fn is_hemmed_in(layout: Layout, was: Preview, now: Preview) -> Bool {
+  Extent { width, height } = picture(now.window, now.frame.extent().long_side() + 1)
+  for x in now.frame.right() - width..=now.frame.x {
+    for y in now.frame.bottom() - height..=now.frame.y {
+      frame = Rect(x, y, width, height)
+      caption = caption_under(frame, now)
+      if contains(layout.area, around(frame, caption))
+          and keeps_order(layout, was, frame)
+          and not obstacles(layout, was)
+            .any(other => overlap(frame, other) or overlap(caption, other)) {
+        return false
+      }
+    }
+  }
+
+  true
+}
+
 // Sizes are small, so that the model can try every pixel, and edges often line up.
 fn draw_overview(seed: u32) -> Layout {
   var rng = random.new(seed)
@@ -191,6 +210,21 @@ test "from one pixel to the next, a caption only moves as far as it must" (seed:
       now = layout.enlarged(was.window.id, pixels) else panic("it's open")
       expect now.caption == caption_under(now.frame, last)
       last = now
+    }
+  }
+}
+
+test "it only has fewer pixels than were asked for at life size, or when it's hemmed in" (
+  seed: u32,
+) {
+  layout = draw_overview(seed)
+  for was in layout.previews {
+    for pixels in 0..=120 {
+      now = layout.enlarged(was.window.id, pixels) else panic("it's open")
+      long_side = now.frame.extent().long_side()
+      expect long_side == was.frame.extent().long_side() + pixels
+        or long_side == was.window.frame.extent().long_side()
+        or is_hemmed_in(layout, was, now)
     }
   }
 }
