@@ -2,8 +2,6 @@
 
 ## Open questions
 - **How far apart can two total moves be, and "differ only by rounding"?** Previews are placed in whole pixels, so I allow half a pixel for each preview. The alternative is to allow only for the arithmetic, which would cut a group to save one pixel in all.
-- **What should an enlarged preview do when it can't have all that was asked for?** The ticket sets no limit, but growing on the spot can break rules 2 to 5, and those come first. So it slides away from the area's edge and from other previews and captions, and stops growing when it's hemmed in or at life size. A preview that's already at life size doesn't swell at all. The alternative is to exempt it from those rules, and draw it over the others.
-- **Should it jump to get around a corner?** It doesn't, since it's animated. If another preview or caption is diagonally in its way, it slides along the side of it that it meets, and never goes around the other side. So it can stop sooner, or be further off center, than a jump would allow.
 
 ## Rules that must always hold
 1. Every window that I have open gets exactly one preview.
@@ -25,6 +23,7 @@
 17. Asking for an enlarged preview changes nothing in the overview.
 18. From one pixel to the next, an enlarged preview's caption stays where it was from side to side, unless that would leave it more than half a pixel off center. Then it moves as little as it must.
 19. In a new overview of up to 12 windows, no other cut of the top-to-bottom order cuts fewer groups, with a longest preview at least as long and a total move that's no longer.
+20. An enlarged preview only has fewer pixels than I asked for at life size, or when it's hemmed in: no preview a pixel longer could cover it and keep rules 15 and 18.
 
 ## Other rules that a user would notice
 - In a new overview, among windows without a group, one whose center is higher is never put in a lower row. A group counts as being at the mean of its members' centers. `:no_room` means that no rows in that order fit, even if a shuffled order would.
@@ -52,5 +51,6 @@
 - An opening or a change arranges afresh only if the overview is empty, if nothing fits at any scale, or if it would otherwise break rule 13. It only fails for lack of room if that new overview is refused. Opening an id that's already there is a duplicate.
 - If no cut of an overview's top-to-bottom order would fit, it has no best length, and doesn't count as under the floor.
 - An enlarged preview may use any empty space, and not only the gap. It may touch another preview or caption, and its `bounds` may overlap another's. It never reaches past the near side of the next preview in its row.
-- Its caption never passes through another preview or caption on its way down, even one that only an odd pixel nudges it over. One with no width or height isn't drawn, so only the area stops it, and it's in nothing's way. Nor is such a preview in another row.
+- It never jumps around a corner. If another preview or caption is diagonally in its way, it slides along the side of it that it meets. So it can be hemmed in sooner, or be further off center, than a jump would allow.
+- Its caption never passes through another preview or caption on its way down, but may slide off one and go on. A caption with no width or height isn't drawn, so only the area stops it, and it's in nothing's way. The same goes for such a preview, except that it keeps its place in its row.
 - Each preview is enlarged as if it were the only one, so two that are enlarged at once may overlap.

@@ -72,9 +72,9 @@ That mix has a floor. Of all the ways to cut that order into rows, take the one 
 
 An opening or a change keeps the overview steady. The window is drawn at the overview's *scale*: the factor that the others were shrunk by, and the size at which small ones stop. The others slide as little as they can to make room. A newcomer prefers a row with a member of its group, then the place that moves the others least, and then the one nearest its window. If sliding isn't enough, the scale falls for all previews, as little as will do. The answer is only a new overview if that would take the longest preview under four fifths of the best length, if nothing fits, or if the overview was empty. A change also arranges afresh if the overview was at four fifths of the best length or more, and would now be under four fifths of the new one, as when a maximized window is restored.
 
-An enlarged preview spreads into the gap and any other empty space, and the others don't make way. If it reaches the area's edge, or another preview or caption, it grows away from that, and so goes off center. **It stops growing when it's hemmed in, or at life size.** So mark the selection in some other way too, as the demo does with an outline, since a preview that's already at life size doesn't swell.
+An enlarged preview spreads into the gap and any other empty space, and the others don't make way. If it reaches the area's edge, or another preview or caption, it grows away from that, and so goes off center. **It stops growing when it's hemmed in, or at life size.** Hemmed in means that no preview a pixel longer could cover it and keep the rules. So mark the selection in some other way too, as the demo does with an outline, since a preview that's already at life size doesn't swell.
 
-Arranging a hundred windows takes about a millisecond, and 100,000 about two seconds (bench/main.stet). Twelve or fewer can take several milliseconds if a group is cut, which is still within a frame. An opening or a change usually takes a fraction of that, and up to about twice as long if it arranges afresh. Enlarging takes about as long as a close. `preview`, `enlarged`, `neighbor` and `without` each go through the previews, so to visit them all, loop over `layout.previews`.
+Arranging a hundred windows takes about a millisecond, and 100,000 about two seconds (bench/main.stet). Twelve or fewer can take several milliseconds if a group is cut, which is still within a frame. An opening or a change usually takes a fraction of that, and up to about twice as long if it arranges afresh. Enlarging takes about as long as a close, however many pixels you ask for, and that long again for each corner that it has to stop at and slip past, which few previews do. `preview`, `enlarged`, `neighbor` and `without` each go through the previews, so to visit them all, loop over `layout.previews`.
 
 The demo draws a desktop, its overview, an enlarged preview, a close, an opening and a change: `stet build demo/main.stet -o tmp/demo && tmp/demo > tmp/demo.svg`.
 
@@ -110,11 +110,11 @@ For an opening or a change:
 For an enlarged preview, in any of those layouts:
 - There is one exactly when the window is open, and it has the same window and row. Asking can't change the layout, which the call only reads.
 - It covers the ordinary preview, and the one for any fewer pixels (proved.stet). With zero pixels, it has the ordinary frame and caption.
-- Its longer side grows by at most the pixels, and never past life size. Its shorter side is rounded as for any preview.
+- Its longer side grows by all of the pixels, unless it's at life size or hemmed in, and never by more. It's hemmed in if every preview that's a pixel longer and covers it would break a rule in this list. Its shorter side is rounded as for any preview.
 - Its caption keeps its size and its distance below, and is centered to within half a pixel. From one pixel to the next, it only moves sideways as far as it must for that (proved.stet).
 - It and its caption are inside the area, and it keeps its place in the row.
 - Neither overlaps another window's ordinary preview or caption. Two previews that are enlarged at once can overlap.
-- If it has room, it grows by all of the pixels and stays centered, with an odd pixel to the right or the bottom. It has room if it wouldn't pass life size, and half of the pixels, rounded up, is no more than the gap or the distance from its `bounds` to any edge of the area. Without that room, as for any preview at the area's edge, it isn't proved to grow at all.
+- If it has room, it grows by all of the pixels and stays centered, with an odd pixel to the right or the bottom. It has room if it wouldn't pass life size, and half of the pixels, rounded up, is no more than the gap or the distance from its `bounds` to any edge of the area. Without that room, as for any preview at the area's edge, it isn't proved which way it grows.
 
 The claims define the order, the sizes and what fits in src/order_rules.stet, src/size_rules.stet and src/cut_rules.stet, a steady overview in src/steady_rules.stet, and an enlarged preview in src/enlarging_rules.stet. The proofs take those definitions on trust, so the floor and the refusals are also tested against a separate, plain model (tests/model.tests).
 

@@ -9,13 +9,13 @@ must terminate
 
 import ./src/board { Target }
 import ./src/closing { close_up }
+import ./src/enlarging { Selection }
 import ./src/enlarging_rules {
   fits_among, has_length, has_room_to_grow, is_centered_on, is_enlargement, is_hemmed_in,
 }
 import ./src/geometry
 import ./src/homes { Homes }
 import ./src/input
-import ./src/leeway { Leeway }
 import ./src/neighbors
 import ./src/preview as placed
 import ./src/rules {
@@ -166,7 +166,7 @@ pub fn Layout.enlarged(self, id: Int, pixels: Growth) -> Preview? {
     has_length(now, long_side_of(was.frame) + pixels) and is_centered_on(now.frame, was.frame)
   }
 
-  Leeway(@previews, try @position(id), @area).enlarge(pixels)
+  Selection(@previews, try @position(id), @area).enlarge(pixels)
 }
 
 // Returns the id that an arrow key leads to. Left and right stay in the row, and up and down go to

@@ -1,7 +1,7 @@
 // Rules about several calls of the package.
 import ./overview { Direction, Growth, Layout }
+import ./src/enlarging { Selection, later_follows_earlier }
 import ./src/enlarging_rules { is_caption_steady }
-import ./src/leeway { Leeway, sides_only_move_out }
 import ./src/rules { is_inside, lies_toward }
 
 // The arrow keys reach every preview from any other. That is, if some ids include one preview's,
@@ -44,11 +44,13 @@ pub proof fn more_pixels_cover_fewer(layout: Layout, id: Int, fewer: Growth, mor
     is_inside(small.frame, large.frame)
   }
 
-  // Both calls work out the same leeway.
+  // Both calls work out the same way to grow.
   if layout.previews.find_where(preview => preview.window.id == id) is some(at)
       and layout.enlarged(id, fewer) is some(small)
       and layout.enlarged(id, more) is some(large) {
-    sides_only_move_out(Leeway(layout.previews, at, layout.area), small, fewer, large, more)
+    selection = Selection(layout.previews, at, layout.area)
+    prove small == selection.enlarge(fewer) and large == selection.enlarge(more)
+    later_follows_earlier(selection, layout.previews[at], small, fewer, large, more)
   }
 }
 
@@ -64,6 +66,8 @@ pub proof fn captions_hold_still(layout: Layout, id: Int, pixels: Growth) {
   if layout.previews.find_where(preview => preview.window.id == id) is some(at)
       and layout.enlarged(id, pixels - 1) is some(was)
       and layout.enlarged(id, pixels) is some(now) {
-    sides_only_move_out(Leeway(layout.previews, at, layout.area), was, pixels - 1, now, pixels)
+    selection = Selection(layout.previews, at, layout.area)
+    prove was == selection.enlarge(pixels - 1) and now == selection.enlarge(pixels)
+    later_follows_earlier(selection, layout.previews[at], was, pixels - 1, now, pixels)
   }
 }

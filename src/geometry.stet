@@ -47,6 +47,12 @@ pub fn Rect.extent(self) -> Extent {
 
 pub fn Rect.is_empty(self) -> Bool { @width == 0 or @height == 0 }
 
+// Whether some pixel is in both.
+pub fn Rect.overlaps(self, other: Rect) -> Bool {
+  max(@x, other.x) < min(@right(), other.right())
+    and max(@y, other.y) < min(@bottom(), other.bottom())
+}
+
 pub fn Rect.right(self) -> Coordinate { @x + @width }
 pub fn Rect.bottom(self) -> Coordinate { @y + @height }
 

@@ -1,8 +1,9 @@
-// Enlarges one preview into the empty space around it.
+// Enlarges one preview within straight limits, which keep it off everything around it.
 part proofs/leeway
 
 import ./enlarging_rules {
-  has_length, has_room_to_grow, is_caption_steady, is_centered_on, is_enlargement, side_at,
+  fits_among, has_length, has_room_to_grow, is_caption_steady, is_centered_on, is_enlargement,
+  side_at,
 }
 import ./geometry { Extent, Length, Rect, doubled_center_x }
 import ./preview { Preview }
@@ -20,8 +21,11 @@ pub type Leeway {
   down: Length,
   caption_left: Length,
   caption_right: Length,
+  // Whether other previews and captions limit the frame.
+  is_solid: Bool,
 }
   claim has_length(@preview, long_side_of(@preview.frame))
+    and (@is_solid or @preview.frame.is_empty())
 
 type Side = left | right | up | down | caption_left | caption_right
 
@@ -34,22 +38,27 @@ data Wall { side: Side, distance: Distance }
 // Whether something is straight beside, above or below the preview, or off one of its corners.
 type Bearing = straight | diagonal
 
-// The leeway of the preview at `at`, among the others.
-pub fn Leeway.new(previews: [Preview], at: Size, area: Rect) -> Leeway {
+// The leeway of `preview`, which is the one at `at` or an enlargement of it, among the others.
+pub fn Leeway.new(preview: Preview, previews: [Preview], at: Size, area: Rect) -> Leeway {
   require at < previews.size
-  proved require is_in_reading_order(previews, 0) and is_inside(previews[at].bounds, area)
-  proved require has_length(previews[at], long_side_of(previews[at].frame))
-  claim result.preview == previews[at]
-    and result.stays_in(area)
-    and result.stays_among(previews, at)
+  proved require is_in_reading_order(previews, 0) and preview.row == previews[at].row
+  proved require is_inside(preview.bounds, area) and fits_among(preview, previews, at)
+  proved require has_length(preview, long_side_of(preview.frame))
+  claim result.preview == preview and result.stays_in(area) and result.stays_among(previews, at)
   claim every pixels: Size, gap: Length {
-    if is_in_reading_order(previews, gap) and has_room_to_grow(previews[at], pixels, area, gap) {
+    if preview == previews[at]
+        and is_in_reading_order(previews, gap)
+        and has_room_to_grow(preview, pixels, area, gap) {
       result.centers(pixels)
     }
   }
 
-  preview = previews[at]
-  var leeway = alone_in(area, preview)
+  // So that a spec function may call it.
+  claim never panics
+  claim terminates
+
+  // A frame with no width or height can't overlap anything, so it only keeps clear at first.
+  var leeway = alone_in(area, preview, not preview.frame.is_empty() or preview == previews[at])
 
   // It keeps its place in the row, even beside a preview that it could pass over or under.
   if previews.get(at - 1) is some(before) and before.row == preview.row {
@@ -66,7 +75,8 @@ pub fn Leeway.new(previews: [Preview], at: Size, area: Rect) -> Leeway {
   leeway
 }
 
-fn alone_in(area: Rect, preview: Preview) -> Leeway {
+fn alone_in(area: Rect, preview: Preview, is_solid: Bool) -> Leeway {
+  proved require is_solid or preview.frame.is_empty()
   proved require is_inside(preview.bounds, area)
     and has_length(preview, long_side_of(preview.frame))
   claim result.preview == preview and result.stays_in(area)
@@ -85,13 +95,17 @@ fn alone_in(area: Rect, preview: Preview) -> Leeway {
     down: area.bottom() - caption.bottom(),
     caption_left: caption.x - area.x,
     caption_right: area.right() - caption.right(),
+    is_solid,
   }
 }
 
 // The nearest come first, since their walls usually keep it off the rest.
 fn Leeway.avoid_others(edit self, previews: [Preview], at: Size, bearing: Bearing) {
   require at < previews.size
-  proved require every i, other in previews { i == at or are_spaced(@preview, other, 0) }
+  proved require every i, other in previews {
+    i == at or (@is_off(other.frame) and @is_off(other.caption))
+  }
+
   claim @is_at_most(old self)
   claim if bearing is :diagonal {
     every i, other in previews { i == at or @stays_off(other) }
@@ -110,7 +124,7 @@ fn Leeway.avoid_others(edit self, previews: [Preview], at: Size, bearing: Bearin
 }
 
 fn Leeway.avoid_preview(edit self, other: Preview, bearing: Bearing) {
-  proved require are_spaced(@preview, other, 0)
+  proved require @is_off(other.frame) and @is_off(other.caption)
   claim @is_at_most(old self)
   claim if bearing is :diagonal { @stays_off(other) }
   claim every pixels: Size {
@@ -125,7 +139,7 @@ fn Leeway.avoid_preview(edit self, other: Preview, bearing: Bearing) {
 
 // Keeps the frame and the caption off the obstacle, if it has this bearing.
 fn Leeway.avoid(edit self, obstacle: Rect, bearing: Bearing) {
-  proved require is_away_from(@preview.bounds, obstacle, 0)
+  proved require @is_off(obstacle)
   claim @is_at_most(old self)
   claim if bearing is :diagonal { @clears(obstacle) }
   claim every pixels: Size {
@@ -136,11 +150,13 @@ fn Leeway.avoid(edit self, obstacle: Rect, bearing: Bearing) {
 
   if obstacle.is_empty() { return }
   (frame, caption) = (@preview.frame, @preview.caption)
-  @heed_either(
-    wall_across(frame, obstacle, :left, :right),
-    wall_up_or_down(frame, obstacle),
-    bearing,
-  )
+  if @is_solid {
+    @heed_either(
+      wall_across(frame, obstacle, :left, :right),
+      wall_up_or_down(frame, obstacle),
+      bearing,
+    )
+  }
 
   // A caption never rises.
   if not caption.is_empty() and obstacle.bottom() > caption.y {
@@ -245,10 +261,20 @@ fn Leeway.rank(self, wall: Wall) -> (Length, Length) {
   (undisturbed, @longest(wider, taller))
 }
 
-pub fn Leeway.enlarge(self, pixels: Int) -> Preview {
-  require pixels >= 0
-  proved require @fits_32_bits()
+// How many pixels it has room to grow by.
+pub fn Leeway.most_pixels(self) -> Size {
+  claim every pixels: Size { @holds(pixels) == (pixels <= result) }
+
+  @longest(@most_across(), @up + @down) - @preview.frame.extent().long_side()
+}
+
+pub fn Leeway.enlarge(self, pixels: Size) -> Preview {
+  proved require @holds(pixels) and @fits_32_bits()
   claim @gives(result, pixels)
+  claim every area: Rect {
+    if @stays_in(area) { is_inside(result.bounds, area) }
+  }
+
   claim if pixels == 0 {
     result.frame == @preview.frame and result.caption == @preview.caption
   }
@@ -287,17 +313,15 @@ fn Leeway.caption_shift(self, wider: Int) -> Int {
   (exact + @off_center()) / 2 - @leftward(exact)
 }
 
-// Its size with as many of these pixels as there's room for.
-fn Leeway.picture(self, pixels: Int) -> Extent {
-  require pixels >= 0
-  claim @is_largest(result.width, result.height, pixels)
+// Its size with these pixels.
+fn Leeway.picture(self, pixels: Size) -> Extent {
+  proved require @holds(pixels)
+  claim @has_grown(result.width, result.height, pixels)
   claim is_miniature(result.width, result.height, @preview.window.frame)
   claim result.width >= @preview.frame.width and result.height >= @preview.frame.height
 
-  long_side = @preview.frame.extent().long_side()
-  grown = min(pixels, @longest(@most_across(), @up + @down) - long_side)
-  proof sides_lag(@preview, grown)
-  shrink(@preview.window.frame.extent(), long_side + grown)
+  proof sides_lag(@preview, pixels)
+  shrink(@preview.window.frame.extent(), @preview.frame.extent().long_side() + pixels)
 }
 
 // The longest that the preview can be if it only gets this much wider and taller.

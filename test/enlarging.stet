@@ -1,6 +1,6 @@
 // Enlarges a preview in large overviews. Each call is timed against closing the same window, so
 // that the machine's speed doesn't matter.
-import overview { Extent, Rect, Window, arrange }
+import overview { Extent, Layout, Options, Rect, Window, arrange }
 import random
 
 // The aim is about 1. The rest is for a busy machine, and a step that's quadratic takes far more.
@@ -35,11 +35,43 @@ fn time(call: fn() -> Bool) -> Duration {
   var least = 1h
   for _ in 0..9 {
     started = Clock.monotonic()
-    if not call() { panic("the window is open") }
+    if not call() { panic("the call gave the wrong answer") }
     least = min(least, Clock.monotonic() - started)
   }
 
   least
+}
+
+// The last window's preview grows past the level of a diagonal one, at any size of pixel.
+fn with_a_corner_to_pass(unit: Int) -> Layout {
+  frames = [
+    (0, 0, 1920, 1080),
+    (0, 200, 1100, 800),
+    (600, 0, 900, 500),
+    (500, 300, 1200, 400),
+    (100, 300, 400, 600),
+    (0, 100, 1400, 700),
+    (0, 0, 900, 900),
+    (1500, 300, 300, 300),
+  ]
+
+  windows = List.filled_by(frames.size, id => {
+    (x, y, width, height) = frames[id]
+    Window { id, frame: Rect(unit * x, unit * y, unit * width, unit * height) }
+  })
+
+  options = Options { gap: 24 * unit, recognizable_size: 160 * unit }
+  arrange(windows, Rect(40 * unit, 40 * unit, 1840 * unit, 1000 * unit), options)
+}
+
+// One call is too quick to time.
+fn time_passing(unit: Int) -> Duration {
+  layout = with_a_corner_to_pass(unit)
+  time(() => {
+    List
+      .filled_by(1000, more => layout.enlarged(7, 140 * unit + more))
+      .all(each => each?.frame.width == 300 * unit)
+  })
 }
 
 fn main() -> u8 {
@@ -54,6 +86,10 @@ fn main() -> u8 {
       if enlarging > closing * max_slowdown { slow += 1 }
     }
   }
+
+  (few, many) = (time_passing(1), time_passing(100_000))
+  Console.print("passed a corner in {few}, and with far more pixels in {many}")
+  if many > few * max_slowdown { slow += 1 }
 
   if slow == 0 { 0 } else { 1 }
 }

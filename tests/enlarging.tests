@@ -1,6 +1,7 @@
 import overview { Extent, Layout, Options, Preview, Rect, Window, arrange }
 import ./helpers {
-  arranged, corner_windows, inside_margins, not_afresh, numbered, screen, small_screen,
+  arranged, corner_windows, gap_of_20, ids_by_row, inside_margins, not_afresh, numbered, screen,
+  small_screen,
 }
 
 fn enlarged(layout: Layout, id: Int, pixels: Int) -> Preview {
@@ -173,4 +174,11 @@ test "it keeps growing past the level of a diagonal preview that it never meets"
   layout = arrange(windows, inside_margins)
   expect layout.preview(7)?.frame == Rect(1541, 424, 160, 160)
   expect enlarged(layout, 7, 140).frame == Rect(1471, 308, 300, 300)
+}
+
+test "one with no width overlaps nothing, so only the area and its row stop it" {
+  windows = numbered([Rect(0, 0, 2000, 500), Rect(1000, 0, 0, 2000)])
+  layout = arrange(windows, Rect(0, 0, 200, 1000), gap_of_20)
+  expect ids_by_row(layout) == [[0], [1]]
+  expect enlarged(layout, 1, 2000).frame.extent() == Extent(0, 1000)
 }

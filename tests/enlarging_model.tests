@@ -121,7 +121,8 @@ fn best_frame(layout: Layout, was: Preview, long_side: Int, minds_diagonals: Boo
 }
 
 // Whether no preview a pixel longer could cover `now` and keep the rules.
-fn is_hemmed_in(layout: Layout, was: Preview, now: Preview) -> Bool {
+fn is_stopped(layout: Layout, was: Preview, now: Preview) -> Bool {
+  if now.frame.extent() == now.window.frame.extent() { return true }
   Extent { width, height } = picture(now.window, now.frame.extent().long_side() + 1)
   for x in now.frame.right() - width..=now.frame.x {
     for y in now.frame.bottom() - height..=now.frame.y {
@@ -178,7 +179,11 @@ test "it's as large and as centered as it can be, until something diagonal is in
     var expected = was.frame, swept = was.caption, last = was
     for pixels in 0..=16 {
       long_side = was.frame.extent().long_side() + pixels
-      expected = best_frame(layout, was, long_side, false) else expected
+      best = best_frame(layout, was, long_side, false)
+
+      // This model keeps it off all that it has swept past, but it may have slid clear of that.
+      if best is none and not is_stopped(layout, was, last) { break }
+      expected = best else expected
       if not is_clear(layout, was, expected, true) { break }
 
       // An odd pixel can nudge the caption over something, which is then in its way down.
@@ -222,9 +227,7 @@ test "it only has fewer pixels than were asked for at life size, or when it's he
     for pixels in 0..=120 {
       now = layout.enlarged(was.window.id, pixels) else panic("it's open")
       long_side = now.frame.extent().long_side()
-      expect long_side == was.frame.extent().long_side() + pixels
-        or long_side == was.window.frame.extent().long_side()
-        or is_hemmed_in(layout, was, now)
+      expect long_side == was.frame.extent().long_side() + pixels or is_stopped(layout, was, now)
     }
   }
 }

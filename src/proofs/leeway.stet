@@ -10,7 +10,7 @@ spec fn are_spaced(a: Preview, b: Preview, gap: Int) -> Bool {
 }
 
 // Whether `now` is an enlargement that's within every limit.
-spec fn Leeway.allows(self, now: Preview) -> Bool {
+pub spec fn Leeway.allows(self, now: Preview) -> Bool {
   Preview { frame, caption, .. } = @preview
   is_enlargement(now, @preview)
     and frame.x - now.frame.x <= @left
@@ -22,6 +22,7 @@ spec fn Leeway.allows(self, now: Preview) -> Bool {
 
 spec fn Leeway.is_at_most(self, other: Leeway) -> Bool {
   @preview == other.preview
+    and @is_solid == other.is_solid
     and @left <= other.left
     and @right <= other.right
     and @up <= other.up
@@ -42,6 +43,14 @@ spec fn Leeway.fits_32_bits(self) -> Bool {
   any area: Rect { @stays_in(area) }
 }
 
+// Whether it starts out to one side of the obstacle, so that a wall can keep it there.
+spec fn Leeway.is_off(self, obstacle: Rect) -> Bool {
+  Preview { frame, caption, .. } = @preview
+  obstacle.is_empty()
+    or ((not @is_solid or is_away_from(frame, obstacle, 0))
+      and (caption.is_empty() or is_away_from(caption, obstacle, 0)))
+}
+
 spec fn Leeway.clears(self, obstacle: Rect) -> Bool {
   Preview { frame, caption, .. } = @preview
   clears_frame = obstacle.right() <= frame.x - @left
@@ -54,7 +63,8 @@ spec fn Leeway.clears(self, obstacle: Rect) -> Bool {
     or obstacle.bottom() <= caption.y
     or caption.bottom() + @down <= obstacle.y
 
-  obstacle.is_empty() or (clears_frame and (caption.is_empty() or clears_caption))
+  obstacle.is_empty()
+    or ((frame.is_empty() or clears_frame) and (caption.is_empty() or clears_caption))
 }
 
 spec fn Leeway.stays_off(self, other: Preview) -> Bool {
@@ -74,6 +84,14 @@ pub spec fn Leeway.stays_among(self, previews: [Preview], at: Int) -> Bool {
         }
     }
   }
+}
+
+pub proof fn allowed_fits(leeway: Leeway, now: Preview, previews: [Preview], at: Int) {
+  require leeway.stays_among(previews, at) and leeway.allows(now)
+
+  claim fits_among(now, previews, at)
+
+  prove if leeway.preview.frame.is_empty() { now.frame.is_empty() }
 }
 
 spec fn Leeway.life(self) -> Int { long_side_of(@preview.window.frame) }
@@ -114,7 +132,7 @@ pub spec fn Leeway.centers(self, pixels: Int) -> Bool {
 }
 
 // Neither side grows by more than the longer one does.
-proof fn sides_lag(preview: Preview, pixels: Size) {
+pub proof fn sides_lag(preview: Preview, pixels: Size) {
   spec real = preview.window.frame
   spec (life, length) = (long_side_of(real), long_side_of(preview.frame))
 
@@ -127,20 +145,15 @@ proof fn sides_lag(preview: Preview, pixels: Size) {
 }
 
 // Whether there's room to grow by these pixels, by sliding if need be.
-spec fn Leeway.holds(self, pixels: Int) -> Bool {
+pub spec fn Leeway.holds(self, pixels: Int) -> Bool {
   @length(pixels) <= @life() and @wider(pixels) <= @most_across() and @taller(pixels) <= @up + @down
 }
 
-// Whether a frame of this size has as many of these pixels as there's room for.
-spec fn Leeway.is_largest(self, width: Int, height: Int, pixels: Int) -> Bool {
-  grown = max(width, height) - @length(0)
-  0 <= grown <= pixels
-    and width == @preview.frame.width + @wider(grown)
-    and height == @preview.frame.height + @taller(grown)
-    and @holds(grown)
-    and every more: Size {
-      if grown < more and grown < pixels { not @holds(more) }
-    }
+// Whether a frame of this size has grown by these pixels.
+spec fn Leeway.has_grown(self, width: Int, height: Int, pixels: Int) -> Bool {
+  max(width, height) == @length(pixels)
+    and width == @preview.frame.width + @wider(pixels)
+    and height == @preview.frame.height + @taller(pixels)
 }
 
 // Whether `now` has that size, and is as near to centered as the limits allow.
@@ -148,7 +161,9 @@ pub spec fn Leeway.gives(self, now: Preview, pixels: Int) -> Bool {
   was = @preview.frame
   (wider, taller) = (now.frame.width - was.width, now.frame.height - was.height)
   @allows(now)
-    and @is_largest(now.frame.width, now.frame.height, pixels)
+    and pixels >= 0
+    and @holds(pixels)
+    and @has_grown(now.frame.width, now.frame.height, pixels)
     and was.x - now.frame.x == @leftward(wider)
     and now.caption.x - @preview.caption.x == @caption_shift(wider)
     and was.y - now.frame.y == max(taller - @down, min(taller / 2, @up))
