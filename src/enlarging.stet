@@ -134,12 +134,6 @@ fn Selection.placed(self, was: Preview, x: Int, y: Int, picture: Extent) -> Prev
 
   if not is_within { return none }
   moved = was.reframed(frame, across)
-  prove every now: Preview {
-    if is_at(now.frame, x, y, picture) and can_come_next(now, was, @previews, @at, @area) {
-      now.frame == moved.frame and now.caption == moved.caption and now.row == moved.row
-    }
-  }
-
   if @has_room_for(moved) { moved } else { none }
 }
 

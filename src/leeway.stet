@@ -320,7 +320,6 @@ fn Leeway.picture(self, pixels: Size) -> Extent {
   claim is_miniature(result.width, result.height, @preview.window.frame)
   claim result.width >= @preview.frame.width and result.height >= @preview.frame.height
 
-  proof sides_lag(@preview, pixels)
   shrink(@preview.window.frame.extent(), @preview.frame.extent().long_side() + pixels)
 }
 

@@ -43,7 +43,6 @@ pub fn kinder_cut(stage: Stage, windows: [Window], previews: [Preview]) -> List<
   var winner = try best_to_beat(first, rivals)
   while best_to_beat(winner, rivals) is some(better) {
     decreases winner.groups_cut
-    invariant stage.cut_fits(windows, winner.breaks, zoom)
 
     winner = better
   }

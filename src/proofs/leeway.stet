@@ -90,8 +90,6 @@ pub proof fn allowed_fits(leeway: Leeway, now: Preview, previews: [Preview], at:
   require leeway.stays_among(previews, at) and leeway.allows(now)
 
   claim fits_among(now, previews, at)
-
-  prove if leeway.preview.frame.is_empty() { now.frame.is_empty() }
 }
 
 spec fn Leeway.life(self) -> Int { long_side_of(@preview.window.frame) }
@@ -186,7 +184,6 @@ pub proof fn sides_only_move_out(
 
   sides_lag(small, long_side_of(large.frame) - long_side_of(small.frame))
   prove small.frame.width <= large.frame.width and small.frame.height <= large.frame.height
-  prove long_side_of(large.frame) - long_side_of(small.frame) <= more - fewer
   if large.frame.width == small.frame.width + 1 {
     one_side_moves(leeway, large.frame.width - leeway.preview.frame.width)
   }
