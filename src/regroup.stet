@@ -39,13 +39,10 @@ pub fn kinder_cut(stage: Stage, windows: [Window], previews: [Preview]) -> List<
     }
   }
 
-  // Rounding can let a cut beat the winner though it doesn't beat the first.
+  // Rounding can let a cut beat the winner though it doesn't beat the first. Each round cuts
+  // fewer groups, so this many are enough.
   var winner = try best_to_beat(first, rivals)
-  while best_to_beat(winner, rivals) is some(better) {
-    decreases winner.groups_cut
-
-    winner = better
-  }
+  for _ in 0..first.groups_cut { winner = best_to_beat(winner, rivals) else break }
 
   winner.breaks
 }
