@@ -1,0 +1,133 @@
+#!/bin/sh
+# Proves and releases new programs that have added the package. Such a program proves again the
+# claims that it relies on, so it can be refused even though the package's own proofs pass.
+set -eu
+
+package=$PWD
+work=$(mktemp -d)
+trap 'rm -rf "$work"' EXIT
+failures=0
+
+# The other scripts are timing calls meanwhile, so the prover gives way to them.
+run_stet() { nice stet "$@" > "$work/log" 2>&1 < /dev/null; }
+
+report() {
+  echo "FAILED: $1"
+  cat "$work/log"
+  failures=$((failures + 1))
+}
+
+passes() { run_stet "$@" || { report "stet $* for $program"; return 1; }; }
+
+# Starts again with this name, and the source on standard input.
+new_program() {
+  program=$1
+  rm -rf out proofs
+  cat > src/main.stet
+}
+
+# Proves and releases the program, which has to print what's on standard input.
+is_released_and_prints() {
+  cat > "$work/expected"
+  passes prove && passes release || return 0
+  out/main > "$work/printed"
+  diff "$work/expected" "$work/printed" > "$work/log" || report "the output of $program"
+}
+
+# Starts a program whose main arranges one window. The source on standard input goes on from there.
+after_arranging() {
+  new_program "$1" <<END
+import desktop/overview { Layout, Rect, Window, arrange }
+
+fn main() {
+  first = Window { id: 1, frame: Rect(100, 100, 800, 600) }
+  go_on(arrange([first], Rect(40, 40, 1840, 1000)))
+}
+
+$(cat)
+END
+}
+
+program="an empty program"
+passes new "$work/shell" tool empty
+cd "$work/shell"
+passes add "$package" desktop/overview
+
+new_program "README.md's example" <<END
+$(sed -n '/^```stet$/,/^```$/p' "$package/README.md" | sed '1d;$d')
+END
+is_released_and_prints <<'END'
+draw 1 at Rect { x: 40, y: 287, width: 879, height: 565 }, titled at Rect { x: 389, y: 858, width: 180, height: 20 }
+draw 2 at Rect { x: 943, y: 318, width: 753, height: 502 }, titled at Rect { x: 1274, y: 826, width: 90, height: 20 }
+draw 3 at Rect { x: 1720, y: 542, width: 160, height: 80 }, titled at Rect { x: 1800, y: 622, width: 0, height: 0 }
+to the right of 1 is 2
+draw 1 at Rect { x: 40, y: 287, width: 879, height: 565 }, titled at Rect { x: 389, y: 858, width: 180, height: 20 }
+draw 1 at Rect { x: 40, y: 286, width: 884, height: 568 }, titled at Rect { x: 392, y: 860, width: 180, height: 20 }
+draw 1 at Rect { x: 40, y: 284, width: 889, height: 572 }, titled at Rect { x: 394, y: 862, width: 180, height: 20 }
+draw 1 at Rect { x: 40, y: 282, width: 894, height: 575 }, titled at Rect { x: 397, y: 863, width: 180, height: 20 }
+draw 1 at Rect { x: 40, y: 281, width: 899, height: 578 }, titled at Rect { x: 399, y: 865, width: 180, height: 20 }
+slide 1 to Rect { x: 428, y: 287, width: 879, height: 565 }
+slide 3 to Rect { x: 1331, y: 542, width: 160, height: 80 }
+move 1 to Rect { x: 40, y: 287, width: 879, height: 565 }
+move 4 to Rect { x: 943, y: 457, width: 439, height: 251 }
+move 3 to Rect { x: 1406, y: 542, width: 160, height: 80 }
+END
+
+after_arranging "a program that opens a window" <<'END'
+fn go_on(layout: Layout) {
+  update = layout.with_opened(Window { id: 2, frame: Rect(1200, 250, 500, 300) })
+  Console.print("afresh: {update.is_afresh}")
+  for preview in update.layout.previews { Console.print("{preview.frame}") }
+}
+END
+is_released_and_prints <<'END'
+afresh: false
+Rect { x: 100, y: 100, width: 800, height: 600 }
+Rect { x: 1200, y: 250, width: 500, height: 300 }
+END
+
+after_arranging "a program that changes a window" <<'END'
+fn go_on(layout: Layout) {
+  update = layout.with_changed(Window { id: 1, frame: Rect(100, 100, 400, 300) })
+  Console.print("afresh: {update.is_afresh}")
+  for preview in update.layout.previews { Console.print("{preview.frame}") }
+}
+END
+is_released_and_prints <<'END'
+afresh: false
+Rect { x: 300, y: 250, width: 400, height: 300 }
+END
+
+after_arranging "a program with a claim about opening a window" <<'END'
+fn go_on(layout: Layout) {
+  opened = open_or_keep(layout, Window { id: 2, frame: Rect(1200, 250, 500, 300) })
+  Console.print("{opened.previews.size} previews")
+}
+
+fn open_or_keep(layout: Layout, window: Window) -> Layout {
+  claim result.area == layout.area
+
+  update = layout.with_opened(window) catch _ { return layout }
+  update.layout
+}
+END
+is_released_and_prints <<'END'
+2 previews
+END
+
+after_arranging "a program that looks up, enlarges, follows an arrow key and closes" <<'END'
+fn go_on(layout: Layout) {
+  if layout.preview(1) is some(preview) { Console.print("{preview.frame}") }
+  if layout.enlarged(1, 5) is some(preview) { Console.print("{preview.frame}") }
+  if layout.neighbor(1, :left) is none { Console.print("nothing to the left") }
+  Console.print("{layout.without(1).previews.size} previews")
+}
+END
+is_released_and_prints <<'END'
+Rect { x: 100, y: 100, width: 800, height: 600 }
+Rect { x: 100, y: 100, width: 800, height: 600 }
+nothing to the left
+0 previews
+END
+
+[ "$failures" -eq 0 ]
