@@ -130,4 +130,57 @@ nothing to the left
 0 previews
 END
 
+# Prints a function that makes this call, with a claim that rests on the call's own.
+caller_of() {
+  case $1 in
+    arrange) echo 'fn use_arrange(layout: Layout, window: Window) -> Layout {
+  claim if succeeds { result.area == layout.area and result.previews.size == 1 }
+  arrange([window], layout.area)' ;;
+    preview) echo 'fn use_preview(layout: Layout, window: Window) -> Preview? {
+  claim if result is some(found) { found.window.id == window.id }
+  layout.preview(window.id)' ;;
+    enlarged) echo 'fn use_enlarged(layout: Layout, window: Window) -> Preview? {
+  claim if result is some(now) { now.bounds.x >= layout.area.x }
+  layout.enlarged(window.id, 5)' ;;
+    neighbor) echo 'fn use_neighbor(layout: Layout, window: Window) -> Int? {
+  claim if result is some(next) { next != window.id }
+  layout.neighbor(window.id, :left)' ;;
+    without) echo 'fn use_without(layout: Layout, window: Window) -> Layout {
+  claim result.area == layout.area and result.previews.size <= layout.previews.size
+  layout.without(window.id)' ;;
+    with_opened) echo 'fn use_with_opened(layout: Layout, window: Window) -> Layout {
+  claim if succeeds { result.area == layout.area and not result.previews.is_empty() }
+  layout.with_opened(window).layout' ;;
+    with_changed) echo 'fn use_with_changed(layout: Layout, window: Window) -> Layout {
+  claim if succeeds { result.area == layout.area }
+  layout.with_changed(window).layout' ;;
+    *) echo "caller_of needs a case for $1" >&2; exit 1 ;;
+  esac
+  echo '}'
+}
+
+# Prints a program that makes these calls.
+calling() {
+  echo 'import desktop/overview { Layout, Preview, Rect, Window, arrange }
+fn main() {
+  window = Window { id: 1, frame: Rect(100, 100, 800, 600) }
+  layout = arrange([window], Rect(40, 40, 1840, 1000))'
+  for name in $1; do echo "  _ = use_$name(layout, window)"; done
+  echo '}'
+  for name in $1; do caller_of "$name"; done
+}
+
+# What has to be proved depends on the calls that are made, and on what the caller claims. The list
+# comes from the package, so that a new call can't be left out.
+every_call=$(sed -n 's/^pub fn \([A-Za-z]*\.\)\{0,1\}\([a-z_0-9]*\).*/\2/p' "$package/overview.stet" |
+  paste -s -d ' ' -)
+for calls in $every_call "$every_call"; do
+  calling "$calls" > "$work/source"
+  new_program "a program with a claim about $calls" < "$work/source"
+  passes prove || continue
+  grep -v '^  claim ' "$work/source" > "$work/unclaimed"
+  new_program "a program that calls $calls" < "$work/unclaimed"
+  passes prove || continue
+done
+
 [ "$failures" -eq 0 ]
