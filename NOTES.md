@@ -24,6 +24,7 @@
 18. From one pixel to the next, an enlarged preview's caption stays where it was from side to side, unless that would leave it more than half a pixel off center. Then it moves as little as it must.
 19. In a new overview of up to 12 windows, no other cut of the top-to-bottom order cuts fewer groups, with a longest preview at least as long and a total move that's no longer.
 20. An enlarged preview only has fewer pixels than I asked for at life size, or when it's hemmed in: no preview a pixel longer could cover it and keep rules 15 and 18.
+21. A program that has added the package can be proved and released, whichever calls it makes, with no edit to the package and no extra step. That includes README.md's example, just as it's shown.
 
 ## Other rules that a user would notice
 - In a new overview, among windows without a group, one whose center is higher is never put in a lower row. A group counts as being at the mean of its members' centers. `:no_room` means that no rows in that order fit, even if a shuffled order would.

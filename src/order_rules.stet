@@ -35,7 +35,15 @@ pub spec fn mean_x(windows: [Window]) -> Int {
   windows.sum(window => 2 * window.frame.x + window.frame.width).floor_div(max(1, windows.size))
 }
 
-pub spec fn least_id(windows: [Window]) -> Int { windows.map(window => window.id).min() else 0 }
+// This can't call a list's `min`, which is code, and would limit how many windows the order is
+// defined for. A program that adds the package couldn't prove that limit.
+pub spec fn least_id(windows: [Window]) -> Int {
+  claim every window in windows { result <= window.id }
+  claim windows.is_empty() or any window in windows { window.id == result }
+
+  last = windows.last() else return 0
+  if windows.size == 1 { last.id } else { min(least_id(windows[..windows.size - 1]), last.id) }
+}
 
 // No two windows tie, so however they're sorted, they come out the same.
 pub proof fn only_one_order(a: [Window], b: [Window], windows: [Window]) {

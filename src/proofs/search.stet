@@ -11,7 +11,8 @@ spec fn is_as_large_as_one_of(
   any breaks in cuts { stage.is_filled_by(previews, windows, breaks) }
 }
 
-// What can fit on the stage is what the package's claims say can fit.
+// What can fit on the stage is what the package's claims say can fit. The package's own proofs
+// would infer the limit on the size, but a program that adds the package needs it stated.
 proof fn stage_is_faithful(
   stage: Stage,
   ordered: [Window],
