@@ -120,6 +120,8 @@ The claims define the order, the sizes and what fits in src/order_rules.stet, sr
 
 Every call ends, and none panics, given enough memory. Building a value is the exception: sizes can't be negative, and a rectangle's edges have to fit in 32 bits. That's checked at run time as you build a `Rect`, an `Extent` or `Options`, which panics if it's false, so give numbers from outside to `Rect.of(x, y, width, height)` or `Length.of(n)`, which return none instead. The pixels for `enlarged` are a `Growth`, which can't be negative either, so if an animation can overshoot, pass `max(0, pixels)`.
 
+**Your program can say `must only panic explicitly`, whichever calls it makes.** That promise is about your own code. `must not panic` covers the package's code too, and a release refuses it if you call `enlarged`, `with_opened` or `with_changed`: the package's own release proves that they don't panic, but the compiler doesn't carry that over to your program. You can say it if you only call `arrange`, `preview`, `neighbor` and `without`.
+
 ## What's only tested
 - Which of the layouts that reach the floor is chosen: that it fills the screen, stays near the windows' places and keeps groups together.
 - That with up to 12 windows, a group is only cut for larger previews or shorter moves. That's compared with laying out every cut (src/search.tests).
@@ -131,4 +133,5 @@ Every call ends, and none panics, given enough memory. Building a value is the e
 - That an opening or a change finds room wherever there is some. So it's only tested that the scale falls no more than it must, and that nothing else arranges afresh.
 - Which place it takes, that the others move as little as they can, and that previews stay near where they were when the scale falls. These are compared with a plain model that tries every place (tests/steady_model.tests), though the least move is only compared while the scale holds.
 - That an enlarged preview which needs more than the gap, or meets the area's edge, is as large and as near to centered as it can be. That's compared with a plain model (tests/enlarging_model.tests) until something diagonal is in its way. How it slides along that is only tested by examples.
+- That a program which has added the package can be proved and released, and which promises it can make. test/importers.sh releases the example above, and proves each call alone and with all of the others. slow/first_import.sh does the same with an empty cache.
 - The speed. test/large.stet, test/growth.stet, test/steady.stet and test/enlarging.stet only catch a great slowdown, and test/frame.stet holds a slow desktop of 12 windows to 16 ms.

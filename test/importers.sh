@@ -183,4 +183,22 @@ for calls in $every_call "$every_call"; do
   passes prove || continue
 done
 
+# Starts a program that makes this promise and these calls.
+promising() {
+  { echo "$1"; calling "$2"; } > "$work/source"
+  new_program "a program that says $1, and calls $2" < "$work/source"
+}
+
+# These are the promises that README.md says a caller can and can't make.
+promising "must only panic explicitly" "$every_call"
+passes release || true
+promising "must not panic" "arrange preview neighbor without"
+passes release || true
+for call in enlarged with_opened with_changed; do
+  promising "must not panic" "$call"
+  if run_stet release || ! grep -q "may panic" "$work/log"; then
+    report "README.md says that a release refuses $program"
+  fi
+done
+
 [ "$failures" -eq 0 ]
