@@ -1,7 +1,7 @@
 # Notes
 
 ## Open questions
-- **How far apart can two total moves be, and "differ only by rounding"?** Previews are placed in whole pixels, so I allow half a pixel for each preview. The alternative is to allow only for the arithmetic, which would cut a group to save one pixel in all.
+None.
 
 ## Rules that must always hold
 1. Every window that I have open gets exactly one preview.
