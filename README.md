@@ -133,5 +133,5 @@ Every call ends, and none panics, given enough memory. Building a value is the e
 - That an opening or a change finds room wherever there is some. So it's only tested that the scale falls no more than it must, and that nothing else arranges afresh.
 - Which place it takes, that the others move as little as they can, and that previews stay near where they were when the scale falls. These are compared with a plain model that tries every place (tests/steady_model.tests), though the least move is only compared while the scale holds.
 - That an enlarged preview which needs more than the gap, or meets the area's edge, is as large and as near to centered as it can be. That's compared with a plain model (tests/enlarging_model.tests) until something diagonal is in its way. How it slides along that is only tested by examples.
-- That a program which has added the package can be proved and released, and which promises it can make. test/importers.sh releases the example above, and proves each call alone and with all of the others. slow/first_import.sh does the same with an empty cache.
+- That a program which has added the package can be proved and released, and which promises it can make. test/importers.sh releases the example above and proves a program that makes every call, using a copy of the package without its `must` lines, which is quicker to add. slow/first_import.sh uses the package as it is, with an empty cache, and also tries each call alone and the promises.
 - The speed. test/large.stet, test/growth.stet, test/steady.stet and test/enlarging.stet only catch a great slowdown, and test/frame.stet holds a slow desktop of 12 windows to 16 ms.

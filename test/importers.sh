@@ -1,7 +1,11 @@
 #!/bin/sh
 # Proves and releases new programs that have added the package. Such a program proves again the
 # claims that it relies on, so it can be refused even though the package's own proofs pass.
+# With --all, which slow/first_import.sh passes, it also does what would take it over a minute.
 set -eu
+
+is_full=false
+if [ "${1-}" = --all ]; then is_full=true; fi
 
 package=$PWD
 work=$(mktemp -d)
@@ -51,7 +55,15 @@ END
 program="an empty program"
 passes new "$work/shell" tool empty
 cd "$work/shell"
-passes add "$package" desktop/overview
+if $is_full; then
+  passes add "$package" desktop/overview
+else
+  # `stet add` takes most of a minute to prove the package's `must` lines, so this copy has none.
+  mkdir "$work/copy"
+  cp -R "$package/package.stet" "$package/src" "$work/copy"
+  grep -v '^must ' "$package/overview.stet" > "$work/copy/overview.stet"
+  passes add "$work/copy" desktop/overview
+fi
 
 new_program "README.md's example" <<END
 $(sed -n '/^```stet$/,/^```$/p' "$package/README.md" | sed '1d;$d')
@@ -170,18 +182,23 @@ fn main() {
   for name in $1; do caller_of "$name"; done
 }
 
-# What has to be proved depends on the calls that are made, and on what the caller claims. The list
-# comes from the package, so that a new call can't be left out.
+# What has to be proved depends on the calls that are made, and on what the caller claims.
+is_proved_calling() {
+  calling "$1" > "$work/source"
+  new_program "a program with a claim about $1" < "$work/source"
+  passes prove || return 0
+  grep -v '^  claim ' "$work/source" > "$work/unclaimed"
+  new_program "a program that calls $1" < "$work/unclaimed"
+  passes prove || return 0
+}
+
+# The list comes from the package, so that a new call can't be left out.
 every_call=$(sed -n 's/^pub fn \([A-Za-z]*\.\)\{0,1\}\([a-z_0-9]*\).*/\2/p' "$package/overview.stet" |
   paste -s -d ' ' -)
-for calls in $every_call "$every_call"; do
-  calling "$calls" > "$work/source"
-  new_program "a program with a claim about $calls" < "$work/source"
-  passes prove || continue
-  grep -v '^  claim ' "$work/source" > "$work/unclaimed"
-  new_program "a program that calls $calls" < "$work/unclaimed"
-  passes prove || continue
-done
+is_proved_calling "$every_call"
+$is_full || exit $((failures > 0))
+
+for call in $every_call; do is_proved_calling "$call"; done
 
 # Starts a program that makes this promise and these calls.
 promising() {
