@@ -1,11 +1,7 @@
 import overview { Extent, Layout, Options, Preview, Rect, Window, arrange }
 import ./helpers {
-  arranged, corner_windows, gap_of_20, ids_by_row, inside_margins, not_afresh, numbered, screen,
-  small_screen,
-}
-
-fn enlarged(layout: Layout, id: Int, pixels: Int) -> Preview {
-  layout.enlarged(id, pixels) else panic("it's open")
+  arranged, corner_windows, enlarged, gap_of_20, ids_by_row, inside_margins, not_afresh, numbered,
+  screen, small_screen,
 }
 
 // Leaves window 0 at (255, 150, 490, 300).

@@ -1,4 +1,4 @@
-import overview { Extent, Layout, Options, Rect, Update, Window, arrange }
+import overview { Extent, Layout, Options, Preview, Rect, Update, Window, arrange }
 import random
 
 pub const screen = Rect(0, 0, 1920, 1080)
@@ -64,6 +64,10 @@ pub fn ids_by_row(layout: Layout) -> List<List<Int>> {
 // The previews' frames, in the order of their ids.
 pub fn frames_by_id(layout: Layout) -> List<Rect> {
   layout.previews.sorted_by(preview => preview.window.id).map(preview => preview.frame)
+}
+
+pub fn enlarged(layout: Layout, id: Int, pixels: Int) -> Preview {
+  layout.enlarged(id, pixels) else panic("it's open")
 }
 
 pub fn not_afresh(update: Update) -> Layout {
