@@ -1,6 +1,6 @@
 // A binary search for the largest zoom that fits. The caller has the loop, so that its invariants
 // can say what fits.
-import ./tile { Zoom }
+import ./scaling { Zoom }
 
 // The answer is between these. If no zoom fits, the search ends at the smallest.
 pub type Bisection { pub readonly low: Zoom, pub readonly high: Zoom } where low <= high

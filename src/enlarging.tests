@@ -1,12 +1,12 @@
 import ./geometry { Extent }
 import ./input { Options, Window }
 import ./preview { preview_at }
-import ./tile { Sizer }
+import ./tile { Tile }
 
 // A preview of 100 by 100, of a window that's ten times that.
 fn square(row: Size, x: Int, y: Int, caption: Extent = Extent(0, 0)) -> Preview {
   window = Window { id: row, frame: Rect(0, 0, 1000, 1000), caption }
-  preview_at(Sizer([window], Options {}).tile(window, 100), row, x, y)
+  preview_at(Tile(window, 100, Options {}), row, x, y)
 }
 
 const area = Rect(0, 0, 1000, 1000)

@@ -19,7 +19,7 @@ type Rival { breaks: List<Size>, groups_cut: Size, longest: Int, mean_move: F64,
 // Returns a cut of the windows that beats these previews of them, and that no other cut beats.
 // Returns none if there's no such cut, or there are too many windows to look for one.
 pub fn kinder_cut(stage: Stage, windows: [Window], previews: [Preview]) -> List<Size>? {
-  proved require stage.sizer.is_for(windows) and previews.size == windows.size > 0
+  proved require stage.is_for(windows) and previews.size == windows.size > 0
   claim if result is some(breaks) {
     stage.cut_fits(windows, breaks, max(1, longest_preview(previews)))
   }

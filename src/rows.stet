@@ -7,18 +7,40 @@ import ./cut_rules {
 }
 import ./geometry { Coordinate, Extent, Length, Rect, doubled_center_x }
 import ./homes { Homes }
-import ./input { Window }
+import ./input { Options, Window }
 import ./preview { Preview, preview_at }
 import ./rules {
   is_captioned, is_centered_left_of, is_in_reading_order, is_inside, row_count, skips_no_row,
 }
+import ./scaling { Scaling, Zoom, life_size_of }
 import ./size_rules { Scale, is_to_scale, long_side_of, longest_preview, longest_window }
 import ./spread { Item, Offset, spread }
-import ./tile { Sizer, Tile, TileHeight, Zoom }
+import ./tile { Tile, TileHeight }
 import ./wrap { Block }
 
-// What stays the same for all of the arrangements that are tried.
-pub data Stage { area: Rect, gap: Length, sizer: Sizer, homes: Homes }
+// What stays the same for all of the rows and zooms that are tried.
+pub data Stage { area: Rect, options: Options, life_size: Zoom, homes: Homes }
+
+pub fn Stage.new(windows: [Window], area: Rect, options: Options) -> Stage {
+  require not windows.is_empty()
+  claim result.is_for(windows) and result.area == area and result.options == options
+
+  Stage { area, options, life_size: life_size_of(windows), homes: Homes(windows, area) }
+}
+
+pub fn Stage.tile(self, window: Window, zoom: Zoom) -> Tile {
+  claim result.window == window and result.is_sized(@scale(zoom))
+
+  Scaling { life_size: @life_size, zoom, stop: @options.recognizable_size }.tile(window, @options)
+}
+
+pub spec fn Stage.is_for(self, windows: [Window]) -> Bool {
+  @life_size == max(1, longest_window(windows))
+}
+
+pub spec fn Stage.scale(self, zoom: Int) -> Scale {
+  Scale { life: @life_size, length: zoom, options: @options }
+}
 
 // Whether these rows fit in the area at this zoom.
 pub spec fn Stage.cut_fits(self, windows: [Window], breaks: [Size], zoom: Int) -> Bool {
@@ -26,7 +48,7 @@ pub spec fn Stage.cut_fits(self, windows: [Window], breaks: [Size], zoom: Int) -
 
   claim if result { is_cut(breaks, windows.size) }
 
-  rows_fit(@sizer.scale(zoom).blocks(windows), breaks, @area.extent(), @gap)
+  rows_fit(@scale(zoom).blocks(windows), breaks, @area.extent(), @options.gap)
 }
 
 pub spec fn Stage.can_fit(self, windows: [Window], zoom: Int) -> Bool {
@@ -58,25 +80,25 @@ spec fn is_left_to_right(windows: [Window]) -> Bool {
 // Starts a new row at each of the positions in `breaks`. Returns the previews
 // in reading order, or none if those rows don't fit at any zoom.
 pub fn Stage.lay_out(self, windows: [Window], breaks: [Size]) -> List<Preview>? {
-  proved require @sizer.is_for(windows) and is_cut(breaks, windows.size)
-  claim if result is some(previews) { is_to_scale(previews, windows, @sizer.options) }
+  proved require @is_for(windows) and is_cut(breaks, windows.size)
+  claim if result is some(previews) { is_to_scale(previews, windows, @options) }
   claim if result is some(previews) {
     is_permutation(previews.map(preview => preview.window), windows)
-      and is_in_reading_order(previews, @gap)
+      and is_in_reading_order(previews, @options.gap)
       and skips_no_row(previews)
       and every preview in previews { is_inside(preview.bounds, @area) }
-      and every preview in previews { is_captioned(preview, @sizer.options) }
+      and every preview in previews { is_captioned(preview, @options) }
   }
 
   claim if result is some(previews) { @is_filled_by(previews, windows, breaks) }
-  claim every zoom in 1..@sizer.life_size + 1 {
+  claim every zoom in 1..@life_size + 1 {
     if @cut_fits(windows, breaks, zoom) { result is not none }
   }
 
   lineups = split_and_sort(windows, breaks)
   zoom = @largest_zoom(lineups)
   proof lineups_fit_as_cut(self, lineups, windows, breaks, zoom)
-  prove every larger in 1..@sizer.life_size + 1 {
+  prove every larger in 1..@life_size + 1 {
     if @cut_fits(windows, breaks, larger) { larger <= zoom and @cut_fits(windows, breaks, zoom) }
   } by {
     smaller_zoom_fits(self, windows, breaks, min(zoom + 1, larger), larger)
@@ -85,8 +107,8 @@ pub fn Stage.lay_out(self, windows: [Window], breaks: [Size]) -> List<Preview>? 
   rows = @measure(lineups, zoom)
   proof rows_fit_as_lineups(self, rows, lineups, zoom)
   if not @has_room_for(rows) { return none }
-  previews = @place(rows, proof_only(@sizer.scale(zoom)))
-  proof zoom_is_longest(previews, windows, @sizer, zoom)
+  previews = @place(rows, proof_only(@scale(zoom)))
+  proof zoom_is_longest(previews, windows, self, zoom)
   previews
 }
 
@@ -110,16 +132,16 @@ fn Stage.lineups_fit(self, lineups: [List<Window>], zoom: Zoom) -> Bool {
 
 // Returns the largest zoom at which the lineups fit, or else the smallest zoom.
 fn Stage.largest_zoom(self, lineups: [List<Window>]) -> Zoom {
-  claim result <= @sizer.life_size and (result == 1 or @holds(lineups, result))
-  claim result == @sizer.life_size or not @holds(lineups, result + 1)
+  claim result <= @life_size and (result == 1 or @holds(lineups, result))
+  claim result == @life_size or not @holds(lineups, result + 1)
 
-  var search = Bisection(@sizer.life_size)
+  var search = Bisection(@life_size)
   while search.next() is some(zoom) {
     decreases search.high - search.low
 
     // The lowest zoom that's left fits, and the one past the highest doesn't.
-    invariant search.high <= @sizer.life_size and (search.low == 1 or @holds(lineups, search.low))
-    invariant search.high == @sizer.life_size or not @holds(lineups, search.high + 1)
+    invariant search.high <= @life_size and (search.low == 1 or @holds(lineups, search.low))
+    invariant search.high == @life_size or not @holds(lineups, search.high + 1)
 
     search.record(zoom, @lineups_fit(lineups, zoom))
   }
@@ -161,35 +183,37 @@ spec fn Row.is_sized(self, scale: Scale) -> Bool {
 fn Stage.measure(self, lineups: [List<Window>], zoom: Zoom) -> List<Row> {
   claim result.size == lineups.size
   claim every i, row in result { row.windows() == lineups[i] }
-  claim every row in result { row.is_sized(@sizer.scale(zoom)) }
+  claim every row in result { row.is_sized(@scale(zoom)) }
   claim result.flat_map(row => row.windows()) == lineups.flat_map(lineup => lineup)
 
   lineups.map(lineup => @measure_row(lineup, zoom))
 }
 
 fn Stage.measure_row(self, lineup: [Window], zoom: Zoom) -> Row {
-  claim result.windows() == lineup and result.is_sized(@sizer.scale(zoom))
+  claim result.windows() == lineup and result.is_sized(@scale(zoom))
 
-  tiles = lineup.map(window => @sizer.tile(window, zoom))
+  tiles = lineup.map(window => @tile(window, zoom))
   var height: TileHeight = 0
   for tile in tiles { height = max(height, tile.height) }
   Row { tiles, height }
 }
 
 spec fn Stage.fits_across(self, row: Row) -> Bool {
-  row.tiles.sum(tile => tile.width + @gap) <= @area.width + @gap
+  row.tiles.sum(tile => tile.width + @options.gap) <= @area.width + @options.gap
 }
 
 spec fn Stage.fits(self, rows: [Row]) -> Bool {
-  rows.sum(row => row.height + @gap) <= @area.height + @gap
+  rows.sum(row => row.height + @options.gap) <= @area.height + @options.gap
     and every row in rows { @fits_across(row) }
 }
 
 fn Stage.has_room_for(self, rows: [Row]) -> Bool {
   claim result == @fits(rows)
 
-  rows.sum(row => i128(row.height + @gap)) - @gap <= @area.height
-    and rows.all(row => row.tiles.sum(tile => i128(tile.width + @gap)) - @gap <= @area.width)
+  rows.sum(row => i128(row.height + @options.gap)) - @options.gap <= @area.height
+    and rows.all(
+      row => row.tiles.sum(tile => i128(tile.width + @options.gap)) - @options.gap <= @area.width
+    )
 }
 
 fn Stage.place(self, rows: [Row], scale: ProofOnly<Scale>) -> List<Preview> {
@@ -197,11 +221,11 @@ fn Stage.place(self, rows: [Row], scale: ProofOnly<Scale>) -> List<Preview> {
   proved require every row in rows { row.is_sized(scale) and not row.tiles.is_empty() }
   claim scale.covers(result) and every preview in result { is_captioned(preview, scale.options) }
   claim result.map(preview => preview.window) == rows.flat_map(row => row.windows())
-  claim is_in_reading_order(result, @gap) and skips_no_row(result)
+  claim is_in_reading_order(result, @options.gap) and skips_no_row(result)
   claim every preview in result { is_inside(preview.bounds, @area) }
 
   items = rows.map(row => Item { length: row.height, wanted_start: @wanted_top(row) - @area.y })
-  tops = spread(items, @area.height, @gap)
+  tops = spread(items, @area.height, @options.gap)
   var previews = List<Preview>()
   for at, row in rows {
     invariant skips_no_row(previews) and row_count(previews, previews.size) == at
@@ -242,7 +266,7 @@ fn Stage.place_row(
   proved require @area.y <= top and top + row.height <= @area.y + @area.height
   claim scale.covers(result) and every preview in result { is_captioned(preview, scale.options) }
   claim result.map(preview => preview.window) == row.windows()
-  claim is_in_reading_order(result, @gap)
+  claim is_in_reading_order(result, @options.gap)
   claim every preview in result {
     preview.row == number
       and top <= preview.bounds.y
@@ -257,7 +281,7 @@ fn Stage.place_row(
     wanted_start: @homes.x(tile.window) - tile.picture.width / 2 - tile.indent() - @area.x,
   })
 
-  lefts = spread(items, @area.width, @gap)
+  lefts = spread(items, @area.width, @options.gap)
   List.filled_by(tiles.size, i => {
     preview_at(tiles[i], number, @area.x + lefts[i], top + row.inset(tiles[i]))
   })

@@ -1,10 +1,7 @@
-import ./input { Options }
-
 // Each window's id is its position in `frames`.
 fn laid_out(frames: [Rect], breaks: [Size], area: Rect) -> List<(Int, Rect)>? {
   windows = List.filled_by(frames.size, id => Window { id, frame: frames[id] })
-  stage = Stage { area, gap: 10, sizer: Sizer(windows, Options {}), homes: Homes(windows, area) }
-  previews = try stage.lay_out(windows, breaks)
+  previews = try Stage(windows, area, Options { gap: 10 }).lay_out(windows, breaks)
   previews.map(preview => (preview.window.id, preview.frame))
 }
 

@@ -1,12 +1,17 @@
-// An overview's scale, which it keeps as windows come and go.
+// The scale that previews are drawn at. Arranging tries many, and an overview keeps its own as
+// windows come and go.
 import ./geometry { Length, Rect }
 import ./input { Options, Window }
 import ./preview { Preview }
-import ./size_rules { Scale, is_to_scale, long_side_of, longest_preview }
-import ./tile { Sizer, Tile, Zoom }
+import ./size_rules { Scale, is_to_scale, long_side_of, longest_preview, longest_window }
+import ./tile { Tile }
+
+// The longer side of the largest window's preview. This one number sets the sizes of them all.
+pub type Zoom = Length where it >= 1
 
 // A side of `life_size` is drawn `zoom` long, whether or not any window still has such a side.
-// `stop` stands in for the recognizable size, and is less if crowding has forced it down.
+// Small windows stop shrinking at `stop`, which starts as the recognizable size, and is less once
+// crowding has forced it down.
 pub data Scaling { life_size: Zoom, zoom: Zoom, stop: Length }
 
 pub spec fn Scaling.scale(self, options: Options) -> Scale {
@@ -59,10 +64,22 @@ pub fn Scaling.new(windows: [Window], previews: [Preview], options: Options) -> 
   claim if is_to_scale(previews, windows, options) { result.scale(options).covers(previews) }
 
   Scaling {
-    life_size: Sizer(windows, options).life_size,
+    life_size: life_size_of(windows),
     zoom: max(1, longest_of(previews)),
     stop: options.recognizable_size,
   }
+}
+
+// The zoom at which no window is shrunk.
+pub fn life_size_of(windows: [Window]) -> Zoom {
+  claim result == max(1, longest_window(windows))
+
+  var life_size: Zoom = 1
+  for window in windows {
+    life_size = max(life_size, window.frame.extent().long_side())
+  }
+
+  life_size
 }
 
 // The longest side of any preview.
@@ -78,12 +95,16 @@ pub fn longest_of(previews: [Preview]) -> Length {
 pub fn Scaling.tile(self, window: Window, options: Options) -> Tile {
   claim result.window == window and result.is_sized(@scale(options))
 
-  @sizer(options).tile(window, @zoom)
+  Tile(window, @long_side(window.frame.extent().long_side()), options)
 }
 
-// How long the preview is of a window that's this long.
-pub fn Scaling.length_of(self, real: Zoom, options: Options) -> Zoom {
-  @sizer(options).long_side(real, @zoom)
+// All windows shrink by the same factor, until a small one reaches the stop. It only shrinks
+// further once the largest has come down to that size too.
+pub fn Scaling.long_side(self, real: Length) -> Length {
+  claim min(real, min(@stop, @zoom)) <= result <= real
+  claim result >= min(real, 1)
+
+  min(real, max(real * @zoom / @life_size, @stop.clamp(1, @zoom)))
 }
 
 // The scale at which a window that's `longest` has a preview of this length. If that preview had
@@ -95,8 +116,4 @@ pub fn Scaling.lowered(self, longest: Zoom, length: Zoom) -> Scaling {
   stop = min(length, if @zoom < @life_size { min(@stop, @zoom) } else { @stop })
   if length * @life_size > @zoom * longest { return Scaling { ..self, stop } }
   Scaling { life_size: longest, zoom: length, stop }
-}
-
-fn Scaling.sizer(self, options: Options) -> Sizer {
-  Sizer { life_size: @life_size, options: Options { ..options, recognizable_size: @stop } }
 }

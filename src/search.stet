@@ -4,7 +4,6 @@ part proofs/search
 import ./breaks { even_breaks, existing_breaks, groups_cut, natural_breaks, outside_groups }
 import ./cut_rules { is_cut, row_height, row_width, rows_fit, stack_height }
 import ./geometry { Rect }
-import ./homes { Homes }
 import ./input { Options, Window }
 import ./order { Anchors, top_to_bottom }
 import ./order_rules { is_top_to_bottom, only_one_order }
@@ -14,13 +13,12 @@ import ./rows { Stage, smaller_zoom_can_fit, smaller_zoom_fits }
 import ./rules {
   fit_in_one_row, has_distinct_ids, is_captioned, is_in_reading_order, is_inside, skips_no_row,
 }
-import ./scaling { longest_of }
+import ./scaling { Zoom, longest_of }
 import ./score { score }
 import ./size_rules {
   can_fit, is_to_scale, long_side_of, longest_preview, longest_window, reaches_floor,
 }
 import ./tightest { Wrapping, tightest_rows, tightest_whole_groups, wrap_windows }
-import ./tile { Sizer, Zoom }
 
 // Row counts are tried up to this far on each side of the one that allows the largest previews.
 const row_count_reach = 3
@@ -34,7 +32,7 @@ pub fn best_previews(windows: [Window], area: Rect, options: Options) -> List<Pr
   claim if fit_in_one_row(windows, area, options) { result is not none }
 
   if windows.is_empty() { return List<Preview>() }
-  stage = stage_for(windows, area, options)
+  stage = Stage(windows, area, options)
   anchors = Anchors(windows)
   ordered = top_to_bottom(windows, anchors)
   proof stage_is_faithful(stage, ordered, windows, area, options)
@@ -55,7 +53,7 @@ pub fn best_previews(windows: [Window], area: Rect, options: Options) -> List<Pr
 
   // Only a few cuts were proposed, and another may be as good and keep more groups whole.
   kinder = kinder_cut(stage, ordered, favorite) else return favorite
-  prove longest_preview(favorite) <= stage.sizer.life_size
+  prove longest_preview(favorite) <= stage.life_size
   prove stage.cut_fits(ordered, kinder, max(1, longest_preview(favorite)))
   stage.lay_out(ordered, kinder)
 }
@@ -69,10 +67,10 @@ pub fn meets_floor(previews: [Preview], windows: [Window], area: Rect, options: 
   // There's no need to find the best length, but only to try the least that would be too long.
   too_long = 5 * longest_of(previews) / 4 + 1
   if windows.all(window => window.frame.extent().long_side() < too_long) { return true }
-  stage = stage_for(windows, area, options)
+  stage = Stage(windows, area, options)
   ordered = top_to_bottom(windows, Anchors(windows))
   proof stage_is_faithful(stage, ordered, windows, area, options)
-  prove every zoom in too_long..stage.sizer.life_size + 1 {
+  prove every zoom in too_long..stage.life_size + 1 {
     if stage.can_fit(ordered, zoom) { stage.can_fit(ordered, too_long) }
   } by {
     smaller_zoom_can_fit(stage, ordered, too_long, zoom)
@@ -81,23 +79,15 @@ pub fn meets_floor(previews: [Preview], windows: [Window], area: Rect, options: 
   wrap_windows(stage, ordered, too_long) is none
 }
 
-fn stage_for(windows: [Window], area: Rect, options: Options) -> Stage {
-  require not windows.is_empty()
-
-  Stage { area, gap: options.gap, sizer: Sizer(windows, options), homes: Homes(windows, area) }
-}
-
 // A zoom is the length of the longest preview, which makes the best zoom the best length.
 fn floor_under(best: Wrapping) -> Zoom { (4 * best.zoom).ceil_div(5) }
 
 fn highest_scoring(stage: Stage, windows: [Window], proposed: [List<Size>]) -> List<Preview>? {
-  proved require stage.sizer.is_for(windows) and stage.gap == stage.sizer.options.gap
+  proved require stage.is_for(windows)
   proved require are_cuts(proposed, windows)
-  claim if result is some(previews) {
-    is_overview_of(previews, windows, stage.area, stage.sizer.options)
-  }
+  claim if result is some(previews) { is_overview_of(previews, windows, stage.area, stage.options) }
 
-  claim every zoom in 1..stage.sizer.life_size + 1 {
+  claim every zoom in 1..stage.life_size + 1 {
     if proposed.any(breaks => stage.cut_fits(windows, breaks, zoom)) { result is not none }
   }
 
@@ -128,7 +118,7 @@ fn proposals(
   Wrapping { zoom, breaks: tightest } = best
 
   // Even an empty window counts for something, so that a crowd of them is shared out too.
-  widths = windows.map(window => max(1, stage.sizer.tile(window, zoom).width + stage.gap))
+  widths = windows.map(window => max(1, stage.tile(window, zoom).width + stage.options.gap))
   levels = windows.map(window => anchors.get(window).y)
   fewest = max(1, tightest.size + 1 - row_count_reach)
   most = min(windows.size, tightest.size + 1 + row_count_reach)

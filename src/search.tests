@@ -1,12 +1,14 @@
 import random
 import ./geometry { Extent }
+import ./homes { Homes }
 
 // Whether each group that's narrow enough for a row at the floor is in one row.
 fn keeps_groups_whole(stage: Stage, windows: [Window], breaks: [Size], floor: Zoom) -> Bool {
   breaks.all(at => {
     group = windows[at].group else return true
     members = windows.filter(window => window.group == group)
-    width = members.sum(window => stage.sizer.tile(window, floor).width + stage.gap) - stage.gap
+    width =
+      members.sum(window => stage.tile(window, floor).width + stage.options.gap) - stage.options.gap
     windows[at - 1].group != group or width > stage.area.width
   })
 }
@@ -21,7 +23,7 @@ test "the finalists keep groups whole, if any cut that reaches the floor does" (
   })
 
   area = Rect(0, 0, 1000 + rng.below(1000), 1000)
-  stage = Stage { area, gap: 24, sizer: Sizer(drawn, Options {}), homes: Homes(drawn, area) }
+  stage = Stage(drawn, area, Options {})
   windows = top_to_bottom(drawn, Anchors(drawn))
   best = tightest_rows(stage, windows) else panic("they fit")
   floor = (4 * best.zoom).ceil_div(5)
@@ -47,7 +49,7 @@ test "even rows, natural rows and rows of whole groups are all proposed" {
   })
 
   area = Rect(0, 0, 1000, 1000)
-  stage = Stage { area, gap: 24, sizer: Sizer(windows, Options {}), homes: Homes(windows, area) }
+  stage = Stage(windows, area, Options {})
   best = tightest_rows(stage, windows) else panic("they fit")
   proposed = proposals(stage, windows, Anchors(windows), best)
   expect proposed[0] == [3, 6]
@@ -78,7 +80,7 @@ fn merits(previews: [Preview], homes: Homes) -> (Int, Int, F64) {
 
 // Lays out every cut of the top-to-bottom order.
 fn expect_no_needless_cut(windows: [Window], area: Rect) {
-  stage = stage_for(windows, area, Options {})
+  stage = Stage(windows, area, Options {})
   chosen = best_previews(windows, area, Options {}) else panic("they fit")
   (parted, longest, total) = merits(chosen, stage.homes)
   if parted == 0 { return }

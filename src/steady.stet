@@ -8,12 +8,11 @@ import ./geometry { Rect, doubled_center_y }
 import ./input { Options, Window }
 import ./preview { Preview, preview_at }
 import ./rules { has_distinct_ids, is_captioned, is_inside, is_laid_out }
-import ./scaling { Scaling, nothing_grows }
+import ./scaling { Scaling, life_size_of, nothing_grows }
 import ./search { meets_floor }
 import ./size_rules { reaches_floor }
 import ./spots { Spot, row_edges }
 import ./steady_rules { is_no_larger, only_slides }
-import ./tile { Sizer }
 
 // A window that needs a preview at one of these spots among the others.
 pub data Arrival {
@@ -67,8 +66,8 @@ fn Arrival.highest_below(self, scaling: Scaling, windows: [Window]) -> Scaling {
   proved require @is_among(@others, scaling)
   claim result.is_at_most(scaling)
 
-  longest = Sizer(windows, @options).life_size
-  var search = Bisection(scaling.length_of(longest, @options))
+  longest = life_size_of(windows)
+  var search = Bisection(scaling.long_side(longest))
   while search.next() is some(length) {
     decreases search.high - search.low
 

@@ -3,7 +3,7 @@ import ./bisection { Bisection }
 import ./cut_rules { is_cut }
 import ./input { Window, share_a_group }
 import ./rows { Stage, smaller_zoom_can_fit }
-import ./tile { Zoom }
+import ./scaling { Zoom }
 import ./wrap { Block, tightest_breaks }
 
 // Where the rows after the first start, and the largest zoom at which they fit.
@@ -13,24 +13,24 @@ pub data Wrapping { breaks: List<Size>, zoom: Zoom }
 pub fn tightest_rows(stage: Stage, windows: [Window]) -> Wrapping? {
   proved require not windows.is_empty()
   claim if result is some(best) {
-    best.zoom <= stage.sizer.life_size and stage.cut_fits(windows, best.breaks, best.zoom)
+    best.zoom <= stage.life_size and stage.cut_fits(windows, best.breaks, best.zoom)
   }
 
-  claim every zoom in 1..stage.sizer.life_size + 1 {
+  claim every zoom in 1..stage.life_size + 1 {
     if stage.can_fit(windows, zoom) { result is some(best) and zoom <= best.zoom }
   }
 
-  var search = Bisection(stage.sizer.life_size)
+  var search = Bisection(stage.life_size)
   while search.next() is some(zoom) {
     decreases search.high - search.low
-    invariant search.high <= stage.sizer.life_size
+    invariant search.high <= stage.life_size
     invariant search.low == 1 or stage.can_fit(windows, search.low)
-    invariant search.high == stage.sizer.life_size or not stage.can_fit(windows, search.high + 1)
+    invariant search.high == stage.life_size or not stage.can_fit(windows, search.high + 1)
 
     search.record(zoom, wrap_windows(stage, windows, zoom) is not none)
   }
 
-  prove every zoom in 1..stage.sizer.life_size + 1 {
+  prove every zoom in 1..stage.life_size + 1 {
     if stage.can_fit(windows, zoom) { zoom <= search.low and stage.can_fit(windows, search.low) }
   } by {
     smaller_zoom_can_fit(stage, windows, min(search.low + 1, zoom), zoom)
@@ -46,11 +46,11 @@ pub fn wrap_windows(stage: Stage, windows: [Window], zoom: Zoom) -> List<Size>? 
   claim (result is not none) == stage.can_fit(windows, zoom)
 
   blocks = windows.map(window => {
-    tile = stage.sizer.tile(window, zoom)
+    tile = stage.tile(window, zoom)
     Block { width: tile.width, height: tile.height }
   })
 
-  tightest_breaks(blocks, stage.area.extent(), stage.gap)
+  tightest_breaks(blocks, stage.area.extent(), stage.options.gap)
 }
 
 // Only cuts a group if it's too wide for a row at the floor. Returns none if no such rows fit.
@@ -59,7 +59,7 @@ pub fn tightest_whole_groups(stage: Stage, windows: [Window], floor: Zoom) -> Li
   claim if result is some(breaks) { is_cut(breaks, windows.size) }
 
   edges = run_edges(stage, windows, floor)
-  var search = Bisection(stage.sizer.life_size)
+  var search = Bisection(stage.life_size)
   while search.next() is some(zoom) {
     decreases search.high - search.low
 
@@ -104,7 +104,7 @@ fn wrap_runs(stage: Stage, windows: [Window], edges: [Size], zoom: Zoom) -> List
 
   blocks =
     List.filled_by(edges.size - 1, at => block_of(stage, windows[edges[at]..edges[at + 1]], zoom))
-  tightest_breaks(blocks, stage.area.extent(), stage.gap)
+  tightest_breaks(blocks, stage.area.extent(), stage.options.gap)
 }
 
 // The room that these windows take side by side. It stops measuring once they're too wide for a
@@ -112,10 +112,10 @@ fn wrap_runs(stage: Stage, windows: [Window], edges: [Size], zoom: Zoom) -> List
 fn block_of(stage: Stage, windows: [Window], zoom: Zoom) -> Block {
   proved require not windows.is_empty()
 
-  var width = -stage.gap, height: Size = 0
+  var width = -stage.options.gap, height: Size = 0
   for window in windows {
-    tile = stage.sizer.tile(window, zoom)
-    width += stage.gap + tile.width
+    tile = stage.tile(window, zoom)
+    width += stage.options.gap + tile.width
     height = max(height, tile.height)
     if width > stage.area.width { break }
   }

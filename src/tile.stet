@@ -1,12 +1,9 @@
-// Decides how large each preview is. One number, the zoom, sets all of their sizes: it's the longer
-// side of the largest window's preview.
+// Works out the size of a preview and its caption, from the length of its longer side.
 import ./enlarging_rules { side_at }
 import ./geometry { Extent, Length }
 import ./input { Options, Window }
 import ./rules { is_miniature, is_room_for_title }
-import ./size_rules { Scale, longest_window }
-
-pub type Zoom = Length where it >= 1
+import ./size_rules { Scale, long_side_of }
 
 // A picture, a gap and a caption can each be as tall as a Length.
 pub type TileHeight = Int where 0 <= it < 3 << 31
@@ -35,51 +32,19 @@ pub spec fn Tile.is_sized(self, scale: Scale) -> Bool {
 // How far the picture is from the tile's left edge.
 pub fn Tile.indent(self) -> Int { (@width - @picture.width) / 2 }
 
-pub data Sizer { life_size: Zoom, options: Options }
+pub fn Tile.new(window: Window, long_side: Length, options: Options) -> Tile {
+  proved require min(1, long_side_of(window.frame)) <= long_side <= long_side_of(window.frame)
 
-pub spec fn Sizer.is_for(self, windows: [Window]) -> Bool {
-  @life_size == max(1, longest_window(windows))
-}
-
-pub spec fn Sizer.scale(self, zoom: Int) -> Scale {
-  Scale { life: @life_size, length: zoom, options: @options }
-}
-
-pub fn Sizer.new(windows: [Window], options: Options) -> Sizer {
-  claim result.is_for(windows) and result.options == options
-
-  var life_size: Zoom = 1
-  for window in windows {
-    life_size = max(life_size, window.frame.extent().long_side())
-  }
-
-  Sizer { life_size, options }
-}
-
-pub fn Sizer.tile(self, window: Window, zoom: Zoom) -> Tile {
-  claim result.window == window and result.is_sized(@scale(zoom))
-
-  real = window.frame.extent()
-  picture = shrink(real, @long_side(real.long_side(), zoom))
-  caption = @caption(window.caption, picture)
-  footer = if caption.height == 0 { 0 } else { @options.caption_gap + caption.height }
+  picture = shrink(window.frame.extent(), long_side)
+  caption = trimmed(window.caption, picture, options)
+  footer = if caption.height == 0 { 0 } else { options.caption_gap + caption.height }
   width = max(picture.width, caption.width)
   Tile { window, picture, caption, width, height: picture.height + footer }
 }
 
-// All windows shrink by the same factor, but a small one stops at the recognizable size. It only
-// shrinks further once the largest has come down to that size too.
-pub fn Sizer.long_side(self, real: Length, zoom: Zoom) -> Length {
-  claim min(real, min(@options.recognizable_size, zoom)) <= result <= real
-  claim result >= min(real, 1)
-
-  least = @options.recognizable_size.clamp(1, zoom)
-  min(real, max(real * zoom / @life_size, least))
-}
-
-fn Sizer.caption(self, wanted: Extent, picture: Extent) -> Extent {
-  limit = @options.trim_captions_to else return wanted
-  Extent(min(wanted.width, max(limit, picture.width)), wanted.height)
+fn trimmed(caption: Extent, picture: Extent, options: Options) -> Extent {
+  limit = options.trim_captions_to else return caption
+  Extent(min(caption.width, max(limit, picture.width)), caption.height)
 }
 
 pub fn shrink(real: Extent, long_side: Length) -> Extent {

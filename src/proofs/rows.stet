@@ -2,18 +2,18 @@
 part of rows
 
 // The longest window's preview is as long as the zoom, and no other is longer.
-proof fn zoom_is_longest(previews: [Preview], windows: [Window], sizer: Sizer, zoom: Zoom) {
+proof fn zoom_is_longest(previews: [Preview], windows: [Window], stage: Stage, zoom: Zoom) {
   require is_permutation(previews.map(preview => preview.window), windows)
-  require sizer.is_for(windows) and zoom <= sizer.life_size and sizer.scale(zoom).covers(previews)
+  require stage.is_for(windows) and zoom <= stage.life_size and stage.scale(zoom).covers(previews)
   claim longest_preview(previews) == min(zoom, longest_window(windows))
-  claim is_to_scale(previews, windows, sizer.options)
+  claim is_to_scale(previews, windows, stage.options)
 
   prove every preview in previews {
-    long_side_of(preview.frame) == sizer.scale(zoom).long_side(preview.window.frame)
+    long_side_of(preview.frame) == stage.scale(zoom).long_side(preview.window.frame)
   }
 
   prove every preview in previews { long_side_of(preview.frame) <= zoom } by {
-    no_side_exceeds_length(sizer.scale(zoom), preview.window.frame)
+    no_side_exceeds_length(stage.scale(zoom), preview.window.frame)
   }
 }
 
@@ -44,13 +44,15 @@ spec fn lineup_height(lineup: [Window], scale: Scale) -> Int {
 
 // Whether the lineups fit in the area at this zoom.
 spec fn Stage.holds(self, lineups: [List<Window>], zoom: Int) -> Bool {
-  scale = @sizer.scale(zoom)
-  lineups.sum(lineup => lineup_height(lineup, scale) + @gap) <= @area.height + @gap
-    and every lineup in lineups { lineup_width(lineup, scale, @gap) <= @area.width + @gap }
+  scale = @scale(zoom)
+  lineups.sum(lineup => lineup_height(lineup, scale) + @options.gap) <= @area.height + @options.gap
+    and every lineup in lineups {
+      lineup_width(lineup, scale, @options.gap) <= @area.width + @options.gap
+    }
 }
 
 proof fn rows_fit_as_lineups(stage: Stage, rows: [Row], lineups: [List<Window>], zoom: Int) {
-  spec scale = stage.sizer.scale(zoom)
+  spec scale = stage.scale(zoom)
 
   require rows.size == lineups.size
   require every i, row in rows { row.windows() == lineups[i] and row.is_sized(scale) }
@@ -59,8 +61,8 @@ proof fn rows_fit_as_lineups(stage: Stage, rows: [Row], lineups: [List<Window>],
 
   prove every i, row in rows {
     row.height == lineup_height(lineups[i], scale)
-      and row.tiles.sum(tile => tile.width + stage.gap)
-        == lineup_width(lineups[i], scale, stage.gap)
+      and row.tiles.sum(tile => tile.width + stage.options.gap)
+        == lineup_width(lineups[i], scale, stage.options.gap)
   }
 }
 
@@ -91,10 +93,11 @@ proof fn lineups_fit_as_cut(
   require lineups.size == breaks.size + 1 and are_rows_of(lineups, windows, breaks)
   claim stage.holds(lineups, zoom) == stage.cut_fits(windows, breaks, zoom)
 
-  scale = stage.sizer.scale(zoom)
+  scale = stage.scale(zoom)
   blocks = scale.blocks(windows)
   prove every row, lineup in lineups {
-    lineup_width(lineup, scale, stage.gap) == row_width(blocks, breaks, row, stage.gap)
+    lineup_width(lineup, scale, stage.options.gap)
+        == row_width(blocks, breaks, row, stage.options.gap)
       and lineup_height(lineup, scale) == row_height(blocks, breaks, row)
   } by {
     lineup_is_as_large(
@@ -103,7 +106,7 @@ proof fn lineups_fit_as_cut(
       row_start(breaks, row, windows.size),
       row_start(breaks, row + 1, windows.size),
       scale,
-      stage.gap,
+      stage.options.gap,
     )
   }
 }
@@ -119,7 +122,7 @@ pub proof fn smaller_zoom_fits(
   require 1 <= small <= large
   claim if stage.cut_fits(windows, breaks, large) { stage.cut_fits(windows, breaks, small) }
 
-  (a, b) = (stage.sizer.scale(small), stage.sizer.scale(large))
+  (a, b) = (stage.scale(small), stage.scale(large))
   prove every window in windows {
     a.block(window).width <= b.block(window).width
       and a.block(window).height <= b.block(window).height
@@ -128,7 +131,13 @@ pub proof fn smaller_zoom_fits(
     side_grows(a, b, window.frame.height, window.frame)
   }
 
-  smaller_blocks_fit(a.blocks(windows), b.blocks(windows), breaks, stage.area.extent(), stage.gap)
+  smaller_blocks_fit(
+    a.blocks(windows),
+    b.blocks(windows),
+    breaks,
+    stage.area.extent(),
+    stage.options.gap,
+  )
 }
 
 proof fn side_grows(small: Scale, large: Scale, side: Int, real: Rect) {

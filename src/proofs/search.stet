@@ -23,10 +23,9 @@ proof fn stage_is_faithful(
   require has_distinct_ids(windows)
     and is_top_to_bottom(ordered, windows)
     and ordered.size <= 1 << 48
-  require stage.area == area and stage.gap == options.gap
-  require stage.sizer.is_for(windows) and stage.sizer.options == options
+  require stage.area == area and stage.options == options and stage.is_for(windows)
   claim longest_window(ordered) == longest_window(windows)
-  claim every zoom in 1..stage.sizer.life_size + 1 {
+  claim every zoom in 1..stage.life_size + 1 {
     can_fit(windows, area, options, zoom) == stage.can_fit(ordered, zoom)
   }
 
@@ -39,12 +38,10 @@ proof fn stage_is_faithful(
 
 proof fn one_row_fits(stage: Stage, ordered: [Window], windows: [Window]) {
   require is_permutation(ordered, windows) and not windows.is_empty()
-  require stage.sizer.is_for(ordered) and stage.gap == stage.sizer.options.gap
-  claim if fit_in_one_row(windows, stage.area, stage.sizer.options) {
-    stage.cut_fits(ordered, [], 1)
-  }
+  require stage.is_for(ordered)
+  claim if fit_in_one_row(windows, stage.area, stage.options) { stage.cut_fits(ordered, [], 1) }
 
-  scale = stage.sizer.scale(1)
+  scale = stage.scale(1)
   prove every window in ordered {
     scale.block(window).width <= max(1, window.caption.width)
       and scale.block(window).height <= 1 + scale.options.caption_gap + window.caption.height
@@ -53,7 +50,8 @@ proof fn one_row_fits(stage: Stage, ordered: [Window], windows: [Window]) {
   }
 
   blocks = scale.blocks(ordered)
-  prove row_width(blocks, [], 0, stage.gap)
-    <= ordered.sum(window => max(1, window.caption.width) + stage.gap)
-  prove stack_height(blocks, [], 1, stage.gap) == row_height(blocks, [], 0) + stage.gap
+  prove row_width(blocks, [], 0, stage.options.gap)
+    <= ordered.sum(window => max(1, window.caption.width) + stage.options.gap)
+  prove stack_height(blocks, [], 1, stage.options.gap)
+    == row_height(blocks, [], 0) + stage.options.gap
 }
