@@ -59,6 +59,7 @@ Problem is Shown {
 pub type Layout {
   pub readonly previews: List<Preview>,
   pub readonly area: Rect,
+  // The options' gap, for callers to read.
   pub readonly gap: Length,
   options: Options,
   scaling: Scaling,
@@ -234,10 +235,8 @@ pub fn Layout.with_opened(self, window: Window) -> Update fails Problem {
   homes = Homes(windows, @area)
   target = Target { x: homes.x(window), y: homes.y(window) }
   spots = spots_for_newcomer(@previews, window)
-  @settle(
-    Arrival { window, others: @previews, spots, target, area: @area, options: @options },
-    windows,
-  )
+  arrival = Arrival { window, spots, target, area: @area, options: @options }
+  @settle(arrival, @previews, windows)
 }
 
 // Returns the layout after a window gets a new rectangle, caption or group. It stays in its row,
@@ -280,8 +279,8 @@ pub fn Layout.with_changed(self, window: Window) -> Update fails Problem {
   spots = [spot_for_change(@previews, at, window)]
   prove windows == now_open
   proof lifting_hides_nothing(@previews, at, others, window, @gap)
-  update =
-    @settle(Arrival { window, others, spots, target, area: @area, options: @options }, windows)
+  arrival = Arrival { window, spots, target, area: @area, options: @options }
+  update = @settle(arrival, others, windows)
 
   // Even while the scale holds, the longest preview can shrink, or the best length can rise.
   if not update.is_afresh
@@ -316,16 +315,16 @@ spec fn Layout.is_steady(
 }
 
 // `windows` are all that are now open.
-fn Layout.settle(self, arrival: Arrival, windows: [Window]) -> Update fails Problem {
+fn Layout.settle(self, arrival: Arrival, others: [Preview], windows: [Window]) -> Update
+    fails Problem {
   proved require arrival.area == @area and arrival.options == @options
-  proved require arrival.is_among(arrival.others, @scaling)
-  proved require is_new_among(arrival.others, arrival.window)
+  proved require arrival.is_among(others, @scaling)
+  proved require is_new_among(others, arrival.window)
   proved require has_distinct_ids(windows) and not windows.is_empty()
   claim if succeeds and not result.is_afresh {
-    result.layout.is_steady(self, arrival.others, arrival.window, windows)
-      and any spot in arrival.spots {
-        spot.is_taken(arrival.others, arrival.window, result.layout.previews)
-      }
+    result.layout.is_steady(self, others, arrival.window, windows) and any spot in arrival.spots {
+      spot.is_taken(others, arrival.window, result.layout.previews)
+    }
   }
 
   claim if succeeds and result.is_afresh { result.layout == arrange(windows, @area, @options) }
@@ -337,14 +336,15 @@ fn Layout.settle(self, arrival: Arrival, windows: [Window]) -> Update fails Prob
     (fails :no_room) and not can_fit(windows, @area, @options, 1)
   }
 
-  Settled { previews, scaling } = arrival.settle(@scaling, windows) else return @afresh(windows)
+  Settled { previews, scaling } =
+    arrival.settle(others, @scaling, windows) else return @afresh(windows)
   prove every spot in arrival.spots {
-    if spot.is_taken(arrival.others, arrival.window, previews) {
+    if spot.is_taken(others, arrival.window, previews) {
       has_distinct_ids(previews.map(each => each.window))
-        and is_insertion(arrival.others, arrival.window, previews, spot.at)
+        and is_insertion(others, arrival.window, previews, spot.at)
     }
   } by {
-    taking_inserts(spot, arrival.others, arrival.window, previews)
+    taking_inserts(spot, others, arrival.window, previews)
   }
 
   Update { layout: Layout { ..self, previews, scaling }, is_afresh: false }

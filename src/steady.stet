@@ -14,38 +14,30 @@ import ./size_rules { reaches_floor }
 import ./spots { Spot, row_edges }
 import ./steady_rules { is_no_larger, only_slides }
 
-// A window that needs a preview at one of these spots among the others.
-pub data Arrival {
-  window: Window,
-  others: [Preview],
-  spots: [Spot],
-  target: Target,
-  area: Rect,
-  options: Options,
-}
+// A window that needs a preview at one of these spots. The other previews are passed to each
+// method, since they change with the scale and none of this does.
+pub data Arrival { window: Window, spots: [Spot], target: Target, area: Rect, options: Options }
 
 pub data Settled { previews: List<Preview>, scaling: Scaling }
 
 // `windows` are all that are now open. Returns none if they have to be arranged afresh.
-pub fn Arrival.settle(self, scaling: Scaling, windows: [Window]) -> Settled? {
-  proved require @is_among(@others, scaling)
-    and has_distinct_ids(windows)
-    and not windows.is_empty()
+pub fn Arrival.settle(self, others: [Preview], scaling: Scaling, windows: [Window]) -> Settled? {
+  proved require @is_among(others, scaling) and has_distinct_ids(windows) and not windows.is_empty()
   claim if result is some(settled) {
     settled.scaling.is_at_most(scaling)
       and is_drawn(settled.previews, settled.scaling, @area, @options)
       and (settled.scaling == scaling or reaches_floor(settled.previews, windows, @area, @options))
       and any spot in @spots {
-        spot.is_taken(@others, @window, settled.previews)
+        spot.is_taken(others, @window, settled.previews)
           and (settled.scaling != scaling
-            or only_slides(@others, settled.previews, spot.at, @options.gap))
+            or only_slides(others, settled.previews, spot.at, @options.gap))
       }
   }
 
-  if @place(@others, scaling) is some(previews) { return Settled { previews, scaling } }
-  lower = @highest_below(scaling, windows)
+  if @place(others, scaling) is some(previews) { return Settled { previews, scaling } }
+  lower = @highest_below(others, scaling, windows)
   if lower == scaling { return none }  // The scale was already the lowest.
-  previews = try @place(@shrunk(proof_only(scaling), lower), lower)
+  previews = try @place(@shrunk(others, proof_only(scaling), lower), lower)
   if not meets_floor(previews, windows, @area, @options) { return none }
   Settled { previews, scaling: lower }
 }
@@ -62,8 +54,8 @@ fn Arrival.place(self, others: [Preview], scaling: Scaling) -> List<Preview>? {
 }
 
 // The highest scale that leaves room for the window, or else the lowest of all.
-fn Arrival.highest_below(self, scaling: Scaling, windows: [Window]) -> Scaling {
-  proved require @is_among(@others, scaling)
+fn Arrival.highest_below(self, others: [Preview], scaling: Scaling, windows: [Window]) -> Scaling {
+  proved require @is_among(others, scaling)
   claim result.is_at_most(scaling)
 
   longest = life_size_of(windows)
@@ -72,8 +64,8 @@ fn Arrival.highest_below(self, scaling: Scaling, windows: [Window]) -> Scaling {
     decreases search.high - search.low
 
     lower = scaling.lowered(longest, length)
-    others = @shrunk(proof_only(scaling), lower)
-    board = Board(others, @area, @options.gap)
+    smaller = @shrunk(others, proof_only(scaling), lower)
+    board = Board(smaller, @area, @options.gap)
     search.record(length, board.has_room(lower.tile(@window, @options), @spots, @target))
   }
 
@@ -81,18 +73,23 @@ fn Arrival.highest_below(self, scaling: Scaling, windows: [Window]) -> Scaling {
 }
 
 // Draws the others at a lower scale, each around the center that it had.
-fn Arrival.shrunk(self, scaling: ProofOnly<Scaling>, lower: Scaling) -> List<Preview> {
-  proved require @is_among(@others, scaling) and lower.is_at_most(scaling)
-  claim result.size == @others.size
-    and every i, now in result { is_shrunk(now, @others[i], lower, @options) }
+fn Arrival.shrunk(
+  self,
+  others: [Preview],
+  scaling: ProofOnly<Scaling>,
+  lower: Scaling,
+) -> List<Preview> {
+  proved require @is_among(others, scaling) and lower.is_at_most(scaling)
+  claim result.size == others.size
+    and every i, now in result { is_shrunk(now, others[i], lower, @options) }
   claim @is_among(result, lower)
 
-  edges = row_edges(@others)
+  edges = row_edges(others)
   centers = List.filled_by(edges.size - 1, row => {
-    @others[edges[row]..edges[row + 1]].map(each => doubled_center_y(each.bounds)).max() else never
+    others[edges[row]..edges[row + 1]].map(each => doubled_center_y(each.bounds)).max() else never
   })
 
-  @others.map(preview => {
+  others.map(preview => {
     is_high = doubled_center_y(preview.bounds) < centers[preview.row]
     shrunk_around_center(preview, scaling, lower, @options, is_high)
   })
