@@ -3,14 +3,7 @@
 import ./geometry { Rect }
 import ./preview { Preview }
 import ./rules { is_inside, is_left_of }
-import ./size_rules { long_side_of }
-
-// A side of a window's preview, when the longer one has this length. It keeps its share to the
-// nearest pixel, and doesn't vanish.
-pub spec fn side_at(side: Int, real_long: Int, length: Int) -> Int {
-  if side >= real_long { return length }
-  if side <= 0 { 0 } else { max(1, (side * length + real_long / 2) / real_long) }
-}
+import ./size_rules { long_side_of, side_at }
 
 // Whether its longer side has this length, and its shorter side follows from its window.
 pub spec fn has_length(preview: Preview, length: Int) -> Bool {

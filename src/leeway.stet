@@ -3,12 +3,11 @@ part proofs/leeway
 
 import ./enlarging_rules {
   fits_among, has_length, has_room_to_grow, is_caption_steady, is_centered_on, is_enlargement,
-  side_at,
 }
 import ./geometry { Extent, Length, Rect, doubled_center_x }
 import ./preview { Preview }
 import ./rules { is_above, is_in_reading_order, is_inside, is_left_of, is_miniature }
-import ./size_rules { long_side_of }
+import ./size_rules { long_side_of, side_at }
 import ./tile { longest_within, shrink }
 
 // How far each side of a preview's frame may move outward, and how far its caption may move

@@ -10,10 +10,13 @@ import ./homes { Homes }
 import ./input { Options, Window }
 import ./preview { Preview, preview_at }
 import ./rules {
-  is_captioned, is_centered_left_of, is_in_reading_order, is_inside, row_count, skips_no_row,
+  is_captioned, is_centered_left_of, is_in_reading_order, is_inside, is_laid_out, row_count,
+  skips_no_row,
 }
 import ./scaling { Scaling, Zoom, life_size_of }
-import ./size_rules { Scale, is_to_scale, long_side_of, longest_preview, longest_window }
+import ./size_rules {
+  Scale, is_overview_of, is_to_scale, long_side_of, longest_preview, longest_window,
+}
 import ./spread { Item, Offset, spread }
 import ./tile { Tile, TileHeight }
 import ./wrap { Block }
@@ -81,15 +84,7 @@ spec fn is_left_to_right(windows: [Window]) -> Bool {
 // in reading order, or none if those rows don't fit at any zoom.
 pub fn Stage.lay_out(self, windows: [Window], breaks: [Size]) -> List<Preview>? {
   proved require @is_for(windows) and is_cut(breaks, windows.size)
-  claim if result is some(previews) { is_to_scale(previews, windows, @options) }
-  claim if result is some(previews) {
-    is_permutation(previews.map(preview => preview.window), windows)
-      and is_in_reading_order(previews, @options.gap)
-      and skips_no_row(previews)
-      and every preview in previews { is_inside(preview.bounds, @area) }
-      and every preview in previews { is_captioned(preview, @options) }
-  }
-
+  claim if result is some(previews) { is_overview_of(previews, windows, @area, @options) }
   claim if result is some(previews) { @is_filled_by(previews, windows, breaks) }
   claim every zoom in 1..@life_size + 1 {
     if @cut_fits(windows, breaks, zoom) { result is not none }
@@ -221,8 +216,7 @@ fn Stage.place(self, rows: [Row], scale: ProofOnly<Scale>) -> List<Preview> {
   proved require every row in rows { row.is_sized(scale) and not row.tiles.is_empty() }
   claim scale.covers(result) and every preview in result { is_captioned(preview, scale.options) }
   claim result.map(preview => preview.window) == rows.flat_map(row => row.windows())
-  claim is_in_reading_order(result, @options.gap) and skips_no_row(result)
-  claim every preview in result { is_inside(preview.bounds, @area) }
+  claim is_laid_out(result, @area, @options.gap)
 
   items = rows.map(row => Item { length: row.height, wanted_start: @wanted_top(row) - @area.y })
   tops = spread(items, @area.height, @options.gap)

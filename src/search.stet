@@ -10,13 +10,11 @@ import ./order_rules { is_top_to_bottom, only_one_order }
 import ./preview { Preview }
 import ./regroup { kinder_cut }
 import ./rows { Stage, smaller_zoom_can_fit, smaller_zoom_fits }
-import ./rules {
-  fit_in_one_row, has_distinct_ids, is_captioned, is_in_reading_order, is_inside, skips_no_row,
-}
+import ./rules { fit_in_one_row, has_distinct_ids }
 import ./scaling { Zoom, longest_of }
 import ./score { score }
 import ./size_rules {
-  can_fit, is_to_scale, long_side_of, longest_preview, longest_window, reaches_floor,
+  can_fit, is_overview_of, long_side_of, longest_preview, longest_window, reaches_floor,
 }
 import ./tightest { Wrapping, tightest_rows, tightest_whole_groups, wrap_windows }
 
@@ -168,19 +166,4 @@ fn finalists(
 
 spec fn are_cuts(cuts: [List<Size>], windows: [Window]) -> Bool {
   every breaks in cuts { is_cut(breaks, windows.size) }
-}
-
-spec fn is_overview_of(
-  previews: [Preview],
-  windows: [Window],
-  area: Rect,
-  options: Options,
-) -> Bool {
-  is_permutation(previews.map(preview => preview.window), windows)
-    and is_in_reading_order(previews, options.gap)
-    and skips_no_row(previews)
-    and is_to_scale(previews, windows, options)
-    and every preview in previews {
-      is_inside(preview.bounds, area) and is_captioned(preview, options)
-    }
 }

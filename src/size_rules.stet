@@ -4,6 +4,7 @@ import ./geometry { Rect }
 import ./input { Options, Window }
 import ./order_rules { is_top_to_bottom }
 import ./preview { Preview }
+import ./rules { is_captioned, is_laid_out }
 import ./wrap { Block }
 
 pub spec fn long_side_of(rect: Rect) -> Int { max(rect.width, rect.height) }
@@ -26,6 +27,13 @@ pub spec fn longest_preview(previews: [Preview]) -> Int {
   max(longest_preview(previews[..previews.size - 1]), long_side_of(last.frame))
 }
 
+// A side of a window's preview, when the longer one has this length. It keeps its share to the
+// nearest pixel, and doesn't vanish.
+pub spec fn side_at(side: Int, real_long: Int, length: Int) -> Int {
+  if side >= real_long { return length }
+  if side <= 0 { 0 } else { max(1, (side * length + real_long / 2) / real_long) }
+}
+
 // The longest window has a side of `life`, and its preview has a side of `length`.
 pub spec data Scale { life: Int, length: Int, options: Options }
 
@@ -38,13 +46,11 @@ pub spec fn Scale.long_side(self, real: Rect) -> Int {
   min(long_side_of(real), max(long_side_of(real) * @length / max(1, @life), least))
 }
 
-// Either side keeps its share of the longer one, to the nearest pixel, and doesn't vanish.
+// Either side of a window's preview, at this scale.
 pub spec fn Scale.side(self, side: Int, real: Rect) -> Int {
   claim 0 <= result <= @long_side(real)
 
-  long = long_side_of(real)
-  if side >= long { return @long_side(real) }
-  if side <= 0 { 0 } else { max(1, (side * @long_side(real) + long / 2) / long) }
+  side_at(side, long_side_of(real), @long_side(real))
 }
 
 // The room for a preview and its caption. A trimmed caption is only wider than the limit where its
@@ -78,6 +84,19 @@ pub spec fn is_to_scale(previews: [Preview], windows: [Window], options: Options
   Scale { life: longest_window(windows), length: longest_preview(previews), options }.covers(
     previews
   )
+}
+
+// Whether each window has one preview, which is laid out, captioned and to that scale.
+pub spec fn is_overview_of(
+  previews: [Preview],
+  windows: [Window],
+  area: Rect,
+  options: Options,
+) -> Bool {
+  is_permutation(previews.map(preview => preview.window), windows)
+    and is_laid_out(previews, area, options.gap)
+    and is_to_scale(previews, windows, options)
+    and every preview in previews { is_captioned(preview, options) }
 }
 
 // Whether some cut of the top-to-bottom order into rows fits in the area, when the longest window's

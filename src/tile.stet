@@ -1,9 +1,8 @@
 // Works out the size of a preview and its caption, from the length of its longer side.
-import ./enlarging_rules { side_at }
 import ./geometry { Extent, Length }
 import ./input { Options, Window }
 import ./rules { is_miniature, is_room_for_title }
-import ./size_rules { Scale, long_side_of }
+import ./size_rules { Scale, long_side_of, side_at }
 
 // A picture, a gap and a caption can each be as tall as a Length.
 pub type TileHeight = Int where 0 <= it < 3 << 31
