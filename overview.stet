@@ -13,6 +13,7 @@ import ./src/enlarging { Selection }
 import ./src/enlarging_rules {
   fits_among, has_length, has_room_to_grow, is_centered_on, is_enlargement, is_hemmed_in,
 }
+import ./src/floor { Step, floor_forbids }
 import ./src/geometry
 import ./src/homes { Homes }
 import ./src/input
@@ -23,7 +24,7 @@ import ./src/rules {
   is_nearest_in_row, is_next_toward, is_shared_id, lies_toward, skips_no_row,
 }
 import ./src/scaling { Scaling }
-import ./src/search { best_previews, meets_floor }
+import ./src/search { best_previews }
 import ./src/size_rules { can_fit, is_to_scale, long_side_of, reaches_floor }
 import ./src/spots {
   is_new_among, lift_out, lifting_hides_nothing, spot_for_change, spots_for_newcomer,
@@ -236,7 +237,7 @@ pub fn Layout.with_opened(self, window: Window) -> Update fails Problem {
   target = Target { x: homes.x(window), y: homes.y(window) }
   spots = spots_for_newcomer(@previews, window)
   arrival = Arrival { window, spots, target, area: @area, options: @options }
-  @settle(arrival, @previews, windows)
+  @settle(:opening, arrival, @previews, windows)
 }
 
 // Returns the layout after a window gets a new rectangle, caption or group. It stays in its row,
@@ -280,16 +281,7 @@ pub fn Layout.with_changed(self, window: Window) -> Update fails Problem {
   prove windows == now_open
   proof lifting_hides_nothing(@previews, at, others, window, @gap)
   arrival = Arrival { window, spots, target, area: @area, options: @options }
-  update = @settle(arrival, others, windows)
-
-  // Even while the scale holds, the longest preview can shrink, or the best length can rise.
-  if not update.is_afresh
-      and not meets_floor(update.layout.previews, windows, @area, @options)
-      and meets_floor(@previews, @windows(), @area, @options) {
-    return @afresh(windows)
-  }
-
-  update
+  @settle(:change, arrival, others, windows)
 }
 
 // Whether this is `before` with a preview of the window among the others. Either the scale holds
@@ -314,13 +306,16 @@ spec fn Layout.is_steady(
     }
 }
 
-// `windows` are all that are now open.
-fn Layout.settle(self, arrival: Arrival, others: [Preview], windows: [Window]) -> Update
+// Makes room for the arrival among the others, or arranges afresh if there's none, or if the floor
+// forbids it. `windows` are all that are now open.
+fn Layout.settle(self, step: Step, arrival: Arrival, others: [Preview], windows: [Window]) -> Update
     fails Problem {
+  spec was_at_floor = reaches_floor(@previews, @previews.map(each => each.window), @area, @options)
+
   proved require arrival.area == @area and arrival.options == @options
   proved require arrival.is_among(others, @scaling)
   proved require is_new_among(others, arrival.window)
-  proved require has_distinct_ids(windows) and not windows.is_empty()
+  proved require has_distinct_ids(windows) and not windows.is_empty() and not @previews.is_empty()
   claim if succeeds and not result.is_afresh {
     result.layout.is_steady(self, others, arrival.window, windows) and any spot in arrival.spots {
       spot.is_taken(others, arrival.window, result.layout.previews)
@@ -328,7 +323,7 @@ fn Layout.settle(self, arrival: Arrival, others: [Preview], windows: [Window]) -
   }
 
   claim if succeeds and result.is_afresh { result.layout == arrange(windows, @area, @options) }
-  claim if succeeds and result.is_afresh {
+  claim if succeeds and (result.is_afresh or (step is :change and was_at_floor)) {
     reaches_floor(result.layout.previews, windows, @area, @options)
   }
 
@@ -347,6 +342,8 @@ fn Layout.settle(self, arrival: Arrival, others: [Preview], windows: [Window]) -
     taking_inserts(spot, others, arrival.window, previews)
   }
 
+  taken: Step = if scaling == @scaling { step } else { :fall }
+  if floor_forbids(taken, @previews, previews, windows, @area, @options) { return @afresh(windows) }
   Update { layout: Layout { ..self, previews, scaling }, is_afresh: false }
 }
 

@@ -1,6 +1,7 @@
-import ./geometry { Coordinate, Rect, doubled_center_x }
+import ./geometry { Coordinate, Length, Rect, doubled_center_x }
 import ./input { Window }
 import ./rules { doubled_distance, is_above, is_inside, is_miniature }
+import ./size_rules { longest_preview }
 import ./tile { Tile }
 
 // Where one window is shown in the overview.
@@ -37,6 +38,16 @@ pub fn preview_at(tile: Tile, row: Size, x: Coordinate, y: Coordinate) -> Previe
     caption: Rect(caption_x, y + height - caption.height, caption.width, caption.height),
     bounds: Rect(x, y, width, height),
   }
+}
+
+// The longest side of any preview.
+pub fn longest_of(previews: [Preview]) -> Length {
+  claim result == longest_preview(previews)
+
+  var longest: Length = 0
+  for preview in previews { longest = max(longest, preview.frame.extent().long_side()) }
+
+  longest
 }
 
 internal fn Preview.moved(self, across: Int, down: Int, row: Size) -> Preview {

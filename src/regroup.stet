@@ -2,9 +2,8 @@
 import ./breaks { every_cut, groups_cut }
 import ./cut_rules { is_cut }
 import ./input { Window }
-import ./preview { Preview }
+import ./preview { Preview, longest_of }
 import ./rows { Stage }
-import ./scaling { longest_of }
 import ./score { mean_move, score }
 import ./size_rules { longest_preview }
 

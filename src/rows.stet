@@ -8,14 +8,15 @@ import ./cut_rules {
 import ./geometry { Coordinate, Extent, Length, Rect, doubled_center_x }
 import ./homes { Homes }
 import ./input { Options, Window }
+import ./order_rules { is_top_to_bottom, only_one_order }
 import ./preview { Preview, preview_at }
 import ./rules {
-  is_captioned, is_centered_left_of, is_in_reading_order, is_inside, is_laid_out, row_count,
-  skips_no_row,
+  has_distinct_ids, is_captioned, is_centered_left_of, is_in_reading_order, is_inside, is_laid_out,
+  row_count, skips_no_row,
 }
 import ./scaling { Scaling, Zoom, life_size_of }
 import ./size_rules {
-  Scale, is_overview_of, is_to_scale, long_side_of, longest_preview, longest_window,
+  Scale, can_fit, is_overview_of, is_to_scale, long_side_of, longest_preview, longest_window,
 }
 import ./spread { Item, Offset, spread }
 import ./tile { Tile, TileHeight }

@@ -2,8 +2,8 @@
 // windows come and go.
 import ./geometry { Length, Rect }
 import ./input { Options, Window }
-import ./preview { Preview }
-import ./size_rules { Scale, is_to_scale, long_side_of, longest_preview, longest_window }
+import ./preview { Preview, longest_of }
+import ./size_rules { Scale, is_to_scale, long_side_of, longest_window }
 import ./tile { Tile }
 
 // The longer side of the largest window's preview. This one number sets the sizes of them all.
@@ -80,16 +80,6 @@ pub fn life_size_of(windows: [Window]) -> Zoom {
   }
 
   life_size
-}
-
-// The longest side of any preview.
-pub fn longest_of(previews: [Preview]) -> Length {
-  claim result == longest_preview(previews)
-
-  var longest: Length = 0
-  for preview in previews { longest = max(longest, preview.frame.extent().long_side()) }
-
-  longest
 }
 
 pub fn Scaling.tile(self, window: Window, options: Options) -> Tile {

@@ -3,15 +3,15 @@ part proofs/search
 
 import ./breaks { even_breaks, existing_breaks, groups_cut, natural_breaks, outside_groups }
 import ./cut_rules { is_cut, row_height, row_width, rows_fit, stack_height }
+import ./floor { floor_under }
 import ./geometry { Rect }
 import ./input { Options, Window }
 import ./order { Anchors, top_to_bottom }
-import ./order_rules { is_top_to_bottom, only_one_order }
-import ./preview { Preview }
+import ./preview { Preview, longest_of }
 import ./regroup { kinder_cut }
-import ./rows { Stage, smaller_zoom_can_fit, smaller_zoom_fits }
+import ./rows { Stage, smaller_zoom_can_fit, smaller_zoom_fits, stage_is_faithful }
 import ./rules { fit_in_one_row, has_distinct_ids }
-import ./scaling { Zoom, longest_of }
+import ./scaling { Zoom }
 import ./score { score }
 import ./size_rules {
   can_fit, is_overview_of, long_side_of, longest_preview, longest_window, reaches_floor,
@@ -41,7 +41,7 @@ pub fn best_previews(windows: [Window], area: Rect, options: Options) -> List<Pr
   var favorite = try highest_scoring(stage, ordered, proposed)
 
   // The score will trade any amount of size for short moves and whole groups, so there's a floor.
-  floor = floor_under(best)
+  floor = floor_under(best.zoom)
   proof smaller_zoom_fits(stage, ordered, best.breaks, floor, best.zoom)
   if longest_of(favorite) < floor {
     reaching = finalists(stage, ordered, proposed, floor)
@@ -55,30 +55,6 @@ pub fn best_previews(windows: [Window], area: Rect, options: Options) -> List<Pr
   prove stage.cut_fits(ordered, kinder, max(1, longest_preview(favorite)))
   stage.lay_out(ordered, kinder)
 }
-
-// Whether the longest preview is at least four fifths of the best length, or there's no such
-// length.
-pub fn meets_floor(previews: [Preview], windows: [Window], area: Rect, options: Options) -> Bool {
-  proved require has_distinct_ids(windows) and not windows.is_empty()
-  claim result == reaches_floor(previews, windows, area, options)
-
-  // There's no need to find the best length, but only to try the least that would be too long.
-  too_long = 5 * longest_of(previews) / 4 + 1
-  if windows.all(window => window.frame.extent().long_side() < too_long) { return true }
-  stage = Stage(windows, area, options)
-  ordered = top_to_bottom(windows, Anchors(windows))
-  proof stage_is_faithful(stage, ordered, windows, area, options)
-  prove every zoom in too_long..stage.life_size + 1 {
-    if stage.can_fit(ordered, zoom) { stage.can_fit(ordered, too_long) }
-  } by {
-    smaller_zoom_can_fit(stage, ordered, too_long, zoom)
-  }
-
-  wrap_windows(stage, ordered, too_long) is none
-}
-
-// A zoom is the length of the longest preview, which makes the best zoom the best length.
-fn floor_under(best: Wrapping) -> Zoom { (4 * best.zoom).ceil_div(5) }
 
 fn highest_scoring(stage: Stage, windows: [Window], proposed: [List<Size>]) -> List<Preview>? {
   proved require stage.is_for(windows)

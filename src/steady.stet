@@ -7,10 +7,8 @@ import ./board { Board, Target }
 import ./geometry { Rect, doubled_center_y }
 import ./input { Options, Window }
 import ./preview { Preview, preview_at }
-import ./rules { has_distinct_ids, is_captioned, is_inside, is_laid_out }
+import ./rules { is_captioned, is_inside, is_laid_out }
 import ./scaling { Scaling, life_size_of, nothing_grows }
-import ./search { meets_floor }
-import ./size_rules { reaches_floor }
 import ./spots { Spot, row_edges }
 import ./steady_rules { is_no_larger, only_slides }
 
@@ -20,13 +18,12 @@ pub data Arrival { window: Window, spots: [Spot], target: Target, area: Rect, op
 
 pub data Settled { previews: List<Preview>, scaling: Scaling }
 
-// `windows` are all that are now open. Returns none if they have to be arranged afresh.
+// `windows` are all that are now open. Returns none if there's no room at any scale.
 pub fn Arrival.settle(self, others: [Preview], scaling: Scaling, windows: [Window]) -> Settled? {
-  proved require @is_among(others, scaling) and has_distinct_ids(windows) and not windows.is_empty()
+  proved require @is_among(others, scaling)
   claim if result is some(settled) {
     settled.scaling.is_at_most(scaling)
       and is_drawn(settled.previews, settled.scaling, @area, @options)
-      and (settled.scaling == scaling or reaches_floor(settled.previews, windows, @area, @options))
       and any spot in @spots {
         spot.is_taken(others, @window, settled.previews)
           and (settled.scaling != scaling
@@ -38,7 +35,6 @@ pub fn Arrival.settle(self, others: [Preview], scaling: Scaling, windows: [Windo
   lower = @highest_below(others, scaling, windows)
   if lower == scaling { return none }  // The scale was already the lowest.
   previews = try @place(@shrunk(others, proof_only(scaling), lower), lower)
-  if not meets_floor(previews, windows, @area, @options) { return none }
   Settled { previews, scaling: lower }
 }
 

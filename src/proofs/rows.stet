@@ -178,3 +178,28 @@ pub proof fn smaller_zoom_can_fit(stage: Stage, windows: [Window], small: Int, l
     smaller_zoom_fits(stage, windows, breaks, small, large)
   }
 }
+
+// What can fit on the stage is what the package's claims say can fit. The package's own proofs
+// would infer the limit on the size, but a program that adds the package needs it stated.
+pub proof fn stage_is_faithful(
+  stage: Stage,
+  ordered: [Window],
+  windows: [Window],
+  area: Rect,
+  options: Options,
+) {
+  require has_distinct_ids(windows)
+    and is_top_to_bottom(ordered, windows)
+    and ordered.size <= 1 << 48
+  require stage.area == area and stage.options == options and stage.is_for(windows)
+  claim longest_window(ordered) == longest_window(windows)
+  claim every zoom in 1..stage.life_size + 1 {
+    can_fit(windows, area, options, zoom) == stage.can_fit(ordered, zoom)
+  }
+
+  prove every other: List<Window> {
+    if is_top_to_bottom(other, windows) { other == ordered }
+  } by {
+    only_one_order(other, ordered, windows)
+  }
+}

@@ -11,31 +11,6 @@ spec fn is_as_large_as_one_of(
   any breaks in cuts { stage.is_filled_by(previews, windows, breaks) }
 }
 
-// What can fit on the stage is what the package's claims say can fit. The package's own proofs
-// would infer the limit on the size, but a program that adds the package needs it stated.
-proof fn stage_is_faithful(
-  stage: Stage,
-  ordered: [Window],
-  windows: [Window],
-  area: Rect,
-  options: Options,
-) {
-  require has_distinct_ids(windows)
-    and is_top_to_bottom(ordered, windows)
-    and ordered.size <= 1 << 48
-  require stage.area == area and stage.options == options and stage.is_for(windows)
-  claim longest_window(ordered) == longest_window(windows)
-  claim every zoom in 1..stage.life_size + 1 {
-    can_fit(windows, area, options, zoom) == stage.can_fit(ordered, zoom)
-  }
-
-  prove every other: List<Window> {
-    if is_top_to_bottom(other, windows) { other == ordered }
-  } by {
-    only_one_order(other, ordered, windows)
-  }
-}
-
 proof fn one_row_fits(stage: Stage, ordered: [Window], windows: [Window]) {
   require is_permutation(ordered, windows) and not windows.is_empty()
   require stage.is_for(ordered)
