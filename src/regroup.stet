@@ -5,7 +5,7 @@ import ./input { Window }
 import ./preview { Preview, longest_of }
 import ./rows { Stage }
 import ./score { mean_move, score }
-import ./size_rules { longest_preview }
+import ./size_rules { is_overview_of, longest_preview }
 
 // Each window doubles the cuts, and those of this many can be tried within a frame.
 const max_windows = 12
@@ -15,9 +15,23 @@ const rounding = 0.5
 
 type Rival { breaks: List<Size>, groups_cut: Size, longest: Int, mean_move: F64, score: F64 }
 
+// The search only proposes a few cuts, and another may be as good and keep more groups whole.
+// Returns the previews of that one, or else these.
+pub fn regrouped(stage: Stage, windows: [Window], take previews: List<Preview>) -> List<Preview>? {
+  proved require stage.is_for(windows) and not windows.is_empty()
+  proved require is_overview_of(previews, windows, stage.area, stage.options)
+  claim result is some(chosen)
+    and is_overview_of(chosen, windows, stage.area, stage.options)
+    and longest_preview(chosen) >= longest_preview(old previews)
+
+  kinder = kinder_cut(stage, windows, previews) else return previews
+  prove longest_preview(previews) <= stage.life_size
+  stage.lay_out(windows, kinder)
+}
+
 // Returns a cut of the windows that beats these previews of them, and that no other cut beats.
 // Returns none if there's no such cut, or there are too many windows to look for one.
-pub fn kinder_cut(stage: Stage, windows: [Window], previews: [Preview]) -> List<Size>? {
+fn kinder_cut(stage: Stage, windows: [Window], previews: [Preview]) -> List<Size>? {
   proved require stage.is_for(windows) and previews.size == windows.size > 0
   claim if result is some(breaks) {
     stage.cut_fits(windows, breaks, max(1, longest_preview(previews)))

@@ -8,7 +8,7 @@ import ./geometry { Rect }
 import ./input { Options, Window }
 import ./order { Anchors, top_to_bottom }
 import ./preview { Preview, longest_of }
-import ./regroup { kinder_cut }
+import ./regroup { regrouped }
 import ./rows { Stage, smaller_zoom_can_fit, smaller_zoom_fits, stage_is_faithful }
 import ./rules { fit_in_one_row, has_distinct_ids }
 import ./scaling { Zoom }
@@ -35,25 +35,45 @@ pub fn best_previews(windows: [Window], area: Rect, options: Options) -> List<Pr
   ordered = top_to_bottom(windows, anchors)
   proof stage_is_faithful(stage, ordered, windows, area, options)
   proof one_row_fits(stage, ordered, windows)
-  best = try tightest_rows(stage, ordered)
-  proof smaller_zoom_can_fit(stage, ordered, 1, best.zoom)
-  proposed = proposals(stage, ordered, anchors, best)
-  var favorite = try highest_scoring(stage, ordered, proposed)
+  regrouped(stage, ordered, try favorite(stage, ordered, anchors))
+}
 
-  // The score will trade any amount of size for short moves and whole groups, so there's a floor.
-  floor = floor_under(best.zoom)
-  proof smaller_zoom_fits(stage, ordered, best.breaks, floor, best.zoom)
-  if longest_of(favorite) < floor {
-    reaching = finalists(stage, ordered, proposed, floor)
-    prove not reaching.is_empty() and stage.cut_fits(ordered, reaching[0], floor)
-    favorite = try highest_scoring(stage, ordered, reaching)
+// The highest scoring of the proposed layouts. The score will trade any amount of size for short
+// moves and whole groups, so if that one is under the floor, this chooses again above it.
+fn favorite(stage: Stage, windows: [Window], anchors: Anchors) -> List<Preview>? {
+  proved require stage.is_for(windows) and not windows.is_empty()
+  proved require every window in windows { anchors.knows(window) }
+  claim (result is not none) == stage.can_fit(windows, 1)
+  claim if result is some(previews) {
+    is_overview_of(previews, windows, stage.area, stage.options)
+      and reaches_floor_on(stage, previews, windows)
   }
 
-  // Only a few cuts were proposed, and another may be as good and keep more groups whole.
-  kinder = kinder_cut(stage, ordered, favorite) else return favorite
-  prove longest_preview(favorite) <= stage.life_size
-  prove stage.cut_fits(ordered, kinder, max(1, longest_preview(favorite)))
-  stage.lay_out(ordered, kinder)
+  best = try tightest_rows(stage, windows)
+  floor = floor_under(best.zoom)
+  proof smaller_zoom_can_fit(stage, windows, 1, best.zoom)
+  proof smaller_zoom_fits(stage, windows, best.breaks, floor, best.zoom)
+  proposed = proposals(stage, windows, anchors, best)
+  previews = try highest_scoring(stage, windows, proposed)
+  if longest_of(previews) >= floor { return previews }
+  best_finalist(stage, windows, proposed, floor)
+}
+
+fn best_finalist(
+  stage: Stage,
+  windows: [Window],
+  proposed: [List<Size>],
+  floor: Zoom,
+) -> List<Preview>? {
+  proved require stage.is_for(windows) and are_cuts(proposed, windows) and floor <= stage.life_size
+  proved require proposed.any(breaks => stage.cut_fits(windows, breaks, floor))
+  claim result is some(previews)
+    and is_overview_of(previews, windows, stage.area, stage.options)
+    and longest_preview(previews) >= min(floor, longest_window(windows))
+
+  reaching = finalists(stage, windows, proposed, floor)
+  prove not reaching.is_empty() and stage.cut_fits(windows, reaching[0], floor)
+  highest_scoring(stage, windows, reaching)
 }
 
 fn highest_scoring(stage: Stage, windows: [Window], proposed: [List<Size>]) -> List<Preview>? {

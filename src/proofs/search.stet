@@ -11,6 +11,13 @@ spec fn is_as_large_as_one_of(
   any breaks in cuts { stage.is_filled_by(previews, windows, breaks) }
 }
 
+// What `reaches_floor` says, for windows that are already in their top-to-bottom order.
+spec fn reaches_floor_on(stage: Stage, previews: [Preview], windows: [Window]) -> Bool {
+  every zoom in 1..longest_window(windows) + 1 {
+    if stage.can_fit(windows, zoom) { 5 * longest_preview(previews) >= 4 * zoom }
+  }
+}
+
 proof fn one_row_fits(stage: Stage, ordered: [Window], windows: [Window]) {
   require is_permutation(ordered, windows) and not windows.is_empty()
   require stage.is_for(ordered)
