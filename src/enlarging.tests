@@ -48,3 +48,11 @@ test "one that can only grow leftward isn't nudged, and passes such a preview" {
   previews = [square(0, 300, 0, Extent(51, 60)), square(0, 400, 0), square(1, 375, 186)]
   expect Selection(previews, 0, area).enlarge(22).frame == Rect(278, 0, 122, 122)
 }
+
+test "one with no width grows away from a preview while it can, and then through it" {
+  window = Window { id: 0, frame: Rect(0, 0, 0, 1000) }
+  line = preview_at(Tile(window, 100, Options {}), 0, 350, 100)
+  selection = Selection([line, square(1, 300, 220)], 0, area)
+  expect selection.enlarge(100).frame == Rect(350, 20, 0, 200)
+  expect selection.enlarge(400).frame == Rect(350, 0, 0, 500)
+}

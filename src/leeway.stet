@@ -20,11 +20,8 @@ pub type Leeway {
   down: Length,
   caption_left: Length,
   caption_right: Length,
-  // Whether other previews and captions limit the frame.
-  is_solid: Bool,
 }
   claim has_length(@preview, long_side_of(@preview.frame))
-    and (@is_solid or @preview.frame.is_empty())
 
 type Side = left | right | up | down | caption_left | caption_right
 
@@ -36,6 +33,10 @@ data Wall { side: Side, distance: Distance }
 
 // Whether something is straight beside, above or below the preview, or off one of its corners.
 type Bearing = straight | diagonal
+
+// One pass over the obstacles. It walls off those with this bearing from the caption, and from the
+// frame too if it guards that.
+data Pass { bearing: Bearing, guards_frame: Bool }
 
 // The leeway of `preview`, which is the one at `at` or an enlargement of it, among the others.
 pub fn Leeway.new(preview: Preview, previews: [Preview], at: Size, area: Rect) -> Leeway {
@@ -56,8 +57,7 @@ pub fn Leeway.new(preview: Preview, previews: [Preview], at: Size, area: Rect) -
   claim never panics
   claim terminates
 
-  // A frame with no width or height can't overlap anything, so it only keeps clear at first.
-  var leeway = alone_in(area, preview, not preview.frame.is_empty() or preview == previews[at])
+  var leeway = alone_in(area, preview)
 
   // It keeps its place in the row, even beside a preview that it could pass over or under.
   if previews.get(at - 1) is some(before) and before.row == preview.row {
@@ -69,13 +69,21 @@ pub fn Leeway.new(preview: Preview, previews: [Preview], at: Size, area: Rect) -
   }
 
   // What's straight ahead decides which way it slides, and so how it meets what's diagonal.
-  leeway.avoid_others(previews, at, :straight)
-  leeway.avoid_others(previews, at, :diagonal)
+  guards_frame = is_frame_guarded(preview, previews[at])
+  leeway.avoid_others(previews, at, Pass { bearing: :straight, guards_frame })
+  leeway.avoid_others(previews, at, Pass { bearing: :diagonal, guards_frame })
   leeway
 }
 
-fn alone_in(area: Rect, preview: Preview, is_solid: Bool) -> Leeway {
-  proved require is_solid or preview.frame.is_empty()
+// A frame with no width or height overlaps nothing, so no obstacle can hem it in. Its first leeway
+// still keeps it clear, so that it grows into empty space as any other would. When that runs out,
+// its next pixel may be inside an obstacle, where no wall could part the two, so its later leeways
+// only guard its caption.
+fn is_frame_guarded(preview: Preview, ordinary: Preview) -> Bool {
+  not preview.frame.is_empty() or preview == ordinary
+}
+
+fn alone_in(area: Rect, preview: Preview) -> Leeway {
   proved require is_inside(preview.bounds, area)
     and has_length(preview, long_side_of(preview.frame))
   claim result.preview == preview and result.stays_in(area)
@@ -94,19 +102,18 @@ fn alone_in(area: Rect, preview: Preview, is_solid: Bool) -> Leeway {
     down: area.bottom() - caption.bottom(),
     caption_left: caption.x - area.x,
     caption_right: area.right() - caption.right(),
-    is_solid,
   }
 }
 
 // The nearest come first, since their walls usually keep it off the rest.
-fn Leeway.avoid_others(edit self, previews: [Preview], at: Size, bearing: Bearing) {
+fn Leeway.avoid_others(edit self, previews: [Preview], at: Size, pass: Pass) {
   require at < previews.size
   proved require every i, other in previews {
-    i == at or (@is_off(other.frame) and @is_off(other.caption))
+    i == at or (@is_off(other.frame, pass) and @is_off(other.caption, pass))
   }
 
   claim @is_at_most(old self)
-  claim if bearing is :diagonal {
+  claim if pass.bearing is :diagonal {
     every i, other in previews { i == at or @stays_off(other) }
   }
 
@@ -118,29 +125,29 @@ fn Leeway.avoid_others(edit self, previews: [Preview], at: Size, bearing: Bearin
     }
   }
 
-  for i in reverse 0..at { @avoid_preview(previews[i], bearing) }
-  for i in at + 1..previews.size { @avoid_preview(previews[i], bearing) }
+  for i in reverse 0..at { @avoid_preview(previews[i], pass) }
+  for i in at + 1..previews.size { @avoid_preview(previews[i], pass) }
 }
 
-fn Leeway.avoid_preview(edit self, other: Preview, bearing: Bearing) {
-  proved require @is_off(other.frame) and @is_off(other.caption)
+fn Leeway.avoid_preview(edit self, other: Preview, pass: Pass) {
+  proved require @is_off(other.frame, pass) and @is_off(other.caption, pass)
   claim @is_at_most(old self)
-  claim if bearing is :diagonal { @stays_off(other) }
+  claim if pass.bearing is :diagonal { @stays_off(other) }
   claim every pixels: Size {
     if (old self).centers(pixels) and are_spaced(@preview, other, (pixels + 1) / 2) {
       @centers(pixels)
     }
   }
 
-  @avoid(other.frame, bearing)
-  @avoid(other.caption, bearing)
+  @avoid(other.frame, pass)
+  @avoid(other.caption, pass)
 }
 
-// Keeps the frame and the caption off the obstacle, if it has this bearing.
-fn Leeway.avoid(edit self, obstacle: Rect, bearing: Bearing) {
-  proved require @is_off(obstacle)
+// Keeps the frame and the caption off the obstacle, if it has the pass's bearing.
+fn Leeway.avoid(edit self, obstacle: Rect, pass: Pass) {
+  proved require @is_off(obstacle, pass)
   claim @is_at_most(old self)
-  claim if bearing is :diagonal { @clears(obstacle) }
+  claim if pass.bearing is :diagonal { @clears(obstacle) }
   claim every pixels: Size {
     if (old self).centers(pixels) and is_away_from(@preview.bounds, obstacle, (pixels + 1) / 2) {
       @centers(pixels)
@@ -149,11 +156,11 @@ fn Leeway.avoid(edit self, obstacle: Rect, bearing: Bearing) {
 
   if obstacle.is_empty() { return }
   (frame, caption) = (@preview.frame, @preview.caption)
-  if @is_solid {
+  if pass.guards_frame {
     @heed_either(
       wall_across(frame, obstacle, :left, :right),
       wall_up_or_down(frame, obstacle),
-      bearing,
+      pass.bearing,
     )
   }
 
@@ -162,7 +169,7 @@ fn Leeway.avoid(edit self, obstacle: Rect, bearing: Bearing) {
     @heed_either(
       wall_across(caption, obstacle, :caption_left, :caption_right),
       wall_up_or_down(caption, obstacle),
-      bearing,
+      pass.bearing,
     )
   }
 }

@@ -22,7 +22,6 @@ pub spec fn Leeway.allows(self, now: Preview) -> Bool {
 
 spec fn Leeway.is_at_most(self, other: Leeway) -> Bool {
   @preview == other.preview
-    and @is_solid == other.is_solid
     and @left <= other.left
     and @right <= other.right
     and @up <= other.up
@@ -44,10 +43,10 @@ spec fn Leeway.fits_32_bits(self) -> Bool {
 }
 
 // Whether it starts out to one side of the obstacle, so that a wall can keep it there.
-spec fn Leeway.is_off(self, obstacle: Rect) -> Bool {
+spec fn Leeway.is_off(self, obstacle: Rect, pass: Pass) -> Bool {
   Preview { frame, caption, .. } = @preview
   obstacle.is_empty()
-    or ((not @is_solid or is_away_from(frame, obstacle, 0))
+    or ((if pass.guards_frame { is_away_from(frame, obstacle, 0) } else { frame.is_empty() })
       and (caption.is_empty() or is_away_from(caption, obstacle, 0)))
 }
 
