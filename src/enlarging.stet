@@ -9,8 +9,8 @@ import ./enlarging_rules {
   can_come_next, fits_among, has_length, has_room_to_grow, is_caption_steady, is_centered_on,
   is_enlargement, is_hemmed_in,
 }
-import ./geometry { Extent, Length, Rect, doubled_center_x }
-import ./leeway { Leeway, allowed_fits, sides_lag, sides_only_move_out }
+import ./geometry { Extent, Length, Rect }
+import ./leeway { Leeway, allowed_fits, alone_in, sides_lag, sides_only_move_out }
 import ./preview { Preview }
 import ./rules { is_in_reading_order, is_inside, is_miniature }
 import ./size_rules { long_side_of }
@@ -106,8 +106,10 @@ fn Selection.one_pixel_longer(self, was: Preview) -> Preview? {
 }
 
 // The preview that would follow `was` with its frame here, if there's room for it and its caption.
+// A leeway centers the caption and keeps both in the area, as it does for every other pixel. Only
+// the other previews are tested here, by their own rectangles and not by walls.
 fn Selection.placed(self, was: Preview, x: Int, y: Int, picture: Extent) -> Preview? {
-  proved require is_miniature(picture.width, picture.height, was.window.frame)
+  proved require @admits(was) and is_miniature(picture.width, picture.height, was.window.frame)
   claim if result is some(now) {
     is_at(now.frame, x, y, picture)
       and is_caption_steady(now, was)
@@ -123,17 +125,7 @@ fn Selection.placed(self, was: Preview, x: Int, y: Int, picture: Extent) -> Prev
   }
 
   frame = try Rect.of(x, y, picture.width, picture.height)
-
-  // Rounding toward zero moves the caption as little as will center it.
-  across = (doubled_center_x(frame) - doubled_center_x(was.caption)) / 2
-  down = frame.bottom() - was.frame.bottom()
-  is_within = @area.x <= min(frame.x, was.caption.x + across)
-    and max(frame.right(), was.caption.right() + across) <= @area.right()
-    and @area.y <= frame.y
-    and was.caption.bottom() + down <= @area.bottom()
-
-  if not is_within { return none }
-  moved = was.reframed(frame, across)
+  moved = try alone_in(@area, was).in_frame(frame)
   if @has_room_for(moved) { moved } else { none }
 }
 

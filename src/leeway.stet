@@ -83,7 +83,8 @@ fn is_frame_guarded(preview: Preview, ordinary: Preview) -> Bool {
   not preview.frame.is_empty() or preview == ordinary
 }
 
-fn alone_in(area: Rect, preview: Preview) -> Leeway {
+// The leeway that the area gives it, if nothing else is there.
+pub fn alone_in(area: Rect, preview: Preview) -> Leeway {
   proved require is_inside(preview.bounds, area)
     and has_length(preview, long_side_of(preview.frame))
   claim result.preview == preview and result.stays_in(area)
@@ -300,6 +301,21 @@ pub fn Leeway.enlarge(self, pixels: Size) -> Preview {
   )
 }
 
+// The preview in a frame of the caller's choosing, if that and its caption are within the limits.
+pub fn Leeway.in_frame(self, frame: Rect) -> Preview? {
+  proved require @fits_32_bits() and is_miniature(frame.width, frame.height, @preview.window.frame)
+
+  was = @preview.frame
+  across = @centering_shift(frame.width - was.width, was.x - frame.x)
+  is_allowed = was.x - frame.x <= @left
+    and frame.right() - was.right() <= @right
+    and was.y - frame.y <= @up
+    and frame.bottom() - was.bottom() <= @down
+    and -@caption_left <= across <= @caption_right
+
+  if is_allowed { @preview.reframed(frame, across) } else { none }
+}
+
 fn Leeway.leftward(self, wider: Int) -> Int {
   require 0 <= wider <= @most_across()
 
@@ -316,7 +332,13 @@ fn Leeway.caption_shift(self, wider: Int) -> Int {
 
   if wider == 0 { return 0 }
   exact = wider - (wider + @off_center()) % 2
-  (exact + @off_center()) / 2 - @leftward(exact)
+  @centering_shift(exact, @leftward(exact))
+}
+
+// The least move to the right that centers the caption, once the frame is this much wider and
+// starts this much further left. Rounding toward zero is what makes it the least.
+fn Leeway.centering_shift(self, wider: Distance, leftward: Distance) -> Int {
+  (@off_center() + wider - 2 * leftward) / 2
 }
 
 // Its size with these pixels.
