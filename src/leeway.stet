@@ -253,12 +253,10 @@ fn Leeway.rank(self, wall: Wall) -> (Length, Length) {
   var walled = copy self
   walled.narrow(wall)
   (wider, taller) = (walled.most_across(), walled.up + walled.down)
-  odd_to_left = if @is_odd_pixel_left() { 1 } else { 0 }
+  centered = 2 * wall.distance + if @is_odd_pixel_away_from(wall.side) { 1 } else { 0 }
   undisturbed = match wall.side {
-    :left => @longest(min(wider, 2 * wall.distance + 1), taller)
-    :right => @longest(min(wider, 2 * wall.distance + odd_to_left), taller)
-    :up => @longest(wider, min(taller, 2 * wall.distance + 1))
-    :down => @longest(wider, min(taller, 2 * wall.distance))
+    :left | :right => @longest(min(wider, centered), taller)
+    :up | :down => @longest(wider, min(taller, centered))
 
     // Even the first odd pixel can nudge a caption to the right.
     :caption_right if walled.is_odd_pixel_left() and not @is_odd_pixel_left() => @longest(0, taller)
@@ -266,6 +264,13 @@ fn Leeway.rank(self, wall: Wall) -> (Length, Length) {
   }
 
   (undisturbed, @longest(wider, taller))
+}
+
+// A centered frame grows by twice a wall's distance before it reaches the wall, and by one more
+// pixel if the odd one goes the other way. That goes down, and to the right unless there's no room
+// there. A left wall is ranked with the extra pixel even then, which only sways a near tie.
+fn Leeway.is_odd_pixel_away_from(self, side: Side) -> Bool {
+  side is :left | :up or (side is :right and @is_odd_pixel_left())
 }
 
 // How many pixels it has room to grow by.
