@@ -59,21 +59,23 @@ fn favorite(stage: Stage, windows: [Window], anchors: Anchors) -> List<Preview>?
   best_finalist(stage, windows, proposed, floor)
 }
 
+// Some proposal always reaches the floor. Don't make that a `proved require`, or a program that has
+// added the package can no longer say `must not panic`, as slow/first_import.sh would show.
 fn best_finalist(
   stage: Stage,
   windows: [Window],
   proposed: [List<Size>],
   floor: Zoom,
 ) -> List<Preview>? {
-  proved require stage.is_for(windows) and are_cuts(proposed, windows) and floor <= stage.life_size
-  proved require proposed.any(breaks => stage.cut_fits(windows, breaks, floor))
-  claim result is some(previews)
-    and is_overview_of(previews, windows, stage.area, stage.options)
-    and longest_preview(previews) >= min(floor, longest_window(windows))
+  proved require stage.is_for(windows) and not windows.is_empty()
+  proved require are_cuts(proposed, windows) and floor <= stage.life_size
+  claim if proposed.any(breaks => stage.cut_fits(windows, breaks, floor)) { result is not none }
+  claim if result is some(previews) {
+    is_overview_of(previews, windows, stage.area, stage.options)
+      and longest_preview(previews) >= min(floor, longest_window(windows))
+  }
 
-  reaching = finalists(stage, windows, proposed, floor)
-  prove not reaching.is_empty() and stage.cut_fits(windows, reaching[0], floor)
-  highest_scoring(stage, windows, reaching)
+  highest_scoring(stage, windows, finalists(stage, windows, proposed, floor))
 }
 
 fn highest_scoring(stage: Stage, windows: [Window], proposed: [List<Size>]) -> List<Preview>? {
