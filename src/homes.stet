@@ -40,6 +40,11 @@ pub fn Homes.x(self, window: Window) -> Home {
 
 pub fn Homes.y(self, window: Window) -> Home { @down.map(window.frame.y + window.frame.height / 2) }
 
+// How far the center of this frame is from the window's home, across and down.
+pub fn Homes.move_to(self, window: Window, frame: Rect) -> (F64, F64) {
+  (F64(frame.x + frame.width / 2 - @x(window)), F64(frame.y + frame.height / 2 - @y(window)))
+}
+
 fn Axis.new(
   desktop_start: Coordinate,
   desktop_length: Span,

@@ -4,7 +4,7 @@ import ./cut_rules { is_cut }
 import ./input { Window }
 import ./preview { Preview, longest_of }
 import ./rows { Stage }
-import ./score { mean_move, score }
+import ./score { score }
 import ./size_rules { is_overview_of, longest_preview }
 
 // Each window doubles the cuts, and those of this many can be tried within a frame.
@@ -89,6 +89,16 @@ fn Rival.new(
     mean_move: mean_move(previews, stage),
     score: score(previews, stage),
   }
+}
+
+// How many pixels the previews are from their homes, on average, in a straight line.
+fn mean_move(previews: [Preview], stage: Stage) -> F64 {
+  total = previews.sum(preview => {
+    (across, down) = stage.homes.move_to(preview.window, preview.frame)
+    across.hypot(down)
+  })
+
+  total / F64(previews.size)
 }
 
 fn breaks_of(previews: [Preview]) -> List<Size> {

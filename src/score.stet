@@ -1,5 +1,5 @@
-// Judges an arrangement. The score is a matter of taste, and none of the package's rules depends on
-// it.
+// Judges an arrangement. The score is a matter of taste, so it only chooses among layouts, and no
+// rule that must always hold depends on it.
 import ./input { share_a_group }
 import ./preview { Preview }
 import ./rows { Stage }
@@ -43,23 +43,6 @@ fn splits(previews: [Preview]) -> Int {
 
 // How far a preview is from its home, where the area's width and its height each count as 1.
 fn drift_of(preview: Preview, stage: Stage) -> F64 {
-  (across, down) = move_of(preview, stage)
+  (across, down) = stage.homes.move_to(preview.window, preview.frame)
   (across / F64(max(1, stage.area.width))).hypot(down / F64(max(1, stage.area.height)))
-}
-
-// How many pixels the previews are from their homes, on average, in a straight line.
-pub fn mean_move(previews: [Preview], stage: Stage) -> F64 {
-  total = previews.sum(preview => {
-    (across, down) = move_of(preview, stage)
-    across.hypot(down)
-  })
-
-  total / F64(previews.size)
-}
-
-fn move_of(preview: Preview, stage: Stage) -> (F64, F64) {
-  frame = preview.frame
-  across = frame.x + frame.width / 2 - stage.homes.x(preview.window)
-  down = frame.y + frame.height / 2 - stage.homes.y(preview.window)
-  (F64(across), F64(down))
 }

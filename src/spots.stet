@@ -1,4 +1,4 @@
-// The places in an overview's reading order where one more preview may go.
+// A spot is a point in an overview's reading order where one more preview may go.
 part proofs/spots
 
 import ./closing { is_alone }

@@ -3,7 +3,7 @@ import overview { Extent, Layout, Options, Rect, Update, Window, arrange }
 import random
 import ./helpers { expect_rules, ids_by_row, not_afresh }
 import ./model { best_length, life_size }
-import ./steady_model { Place, Scale, home, longest, middle, places, scale_of_new }
+import ./steady_model { Spot, Scale, home, longest, middle, spots, scale_of_new }
 
 fn open_or_change(layout: Layout, window: Window) -> Update {
   if layout.preview(window.id) is none {
@@ -56,9 +56,9 @@ test "each step does what the model says" (seed: u32) {
 // Returns the layout and the scale that follow.
 fn expect_step(before: Layout, scale: Scale, window: Window, options: Options) -> (Layout, Scale) {
   (windows, area) = (windows_with(before, window), before.area)
-  possible = places(before, window)
+  possible = spots(before, window)
   highest = scale.and_lower(windows)
-    .first_where(each => { possible.any(place => place.fits(each, area, options)) })
+    .first_where(each => { possible.any(spot => spot.fits(each, area, options)) })
 
   floor = 4 * (best_length(windows, area, options) else 0)
 
@@ -73,14 +73,10 @@ fn expect_step(before: Layout, scale: Scale, window: Window, options: Options) -
     expect_centered_rows(after)
     expect_short_moves(before, after, window, if next == scale { 0 } else { 1 })
 
-    var fitting = possible.filter(place => place.fits(next, area, options))
-    if fitting.any(place => place.is_with_group()) {
-      fitting.retain(place => place.is_with_group())
-    }
+    var fitting = possible.filter(spot => spot.fits(next, area, options))
+    if fitting.any(spot => spot.is_with_group()) { fitting.retain(spot => spot.is_with_group()) }
 
-    expect fitting.any(
-      place => place.rows.map(row => row.map(each => each.id)) == ids_by_row(after)
-    )
+    expect fitting.any(spot => spot.rows.map(row => row.map(each => each.id)) == ids_by_row(after))
     if next == scale {
       expect_least_moves(before, after, window, fitting, scale, options)
     }
@@ -126,7 +122,7 @@ fn expect_least_moves(
   before: Layout,
   after: Layout,
   window: Window,
-  fitting: [Place],
+  fitting: [Spot],
   scale: Scale,
   options: Options,
 ) {
@@ -142,7 +138,7 @@ fn expect_least_moves(
   }
 
   (x, y) = middle(after.preview(window.id)?.frame else panic("it's open"))
-  expect fitting.map(place => place.least_moves(before, scale, options, target)).min()
+  expect fitting.map(spot => spot.least_moves(before, scale, options, target)).min()
     == (slid, (x - target.0).pow(2) + (y - target.1).pow(2))
 }
 

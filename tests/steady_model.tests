@@ -48,15 +48,15 @@ pub fn Scale.and_lower(self, windows: [Window]) -> List<Scale> {
   scales
 }
 
-// The rows that a place gives, with the window at `rows[row][column]`.
-pub data Place { rows: List<List<Window>>, row: Size, column: Size }
+// The rows that a spot gives, with the window at `rows[row][column]`.
+pub data Spot { rows: List<List<Window>>, row: Size, column: Size }
 
 fn center(window: Window) -> Int { 2 * window.frame.x + window.frame.width }
 
 // Where a window may go, as a newcomer or as a change of the one with its id.
-pub fn places(layout: Layout, window: Window) -> List<Place> {
+pub fn spots(layout: Layout, window: Window) -> List<Spot> {
   rows = layout.previews.chunks_by(each => each.row).map(row => row.map(each => each.window))
-  var found = List<Place>()
+  var found = List<Spot>()
   for row, members in rows {
     var changed = copy rows
     if members.find_where(other => other.id == window.id) is some(at) {
@@ -68,28 +68,28 @@ pub fn places(layout: Layout, window: Window) -> List<Place> {
     // The sort is stable, which settles the ties.
     changed[row].sort_by(each => center(each))
     column = changed[row].find(window) else panic("it's there")
-    place = Place { rows: changed, row, column }
-    if members.any(other => other.id == window.id) { return [place] }
-    found.push(place)
+    spot = Spot { rows: changed, row, column }
+    if members.any(other => other.id == window.id) { return [spot] }
+    found.push(spot)
   }
 
   for row in 0..=rows.size {
     var changed = copy rows
     changed.insert(row, [window])
-    found.push(Place { rows: changed, row, column: 0 })
+    found.push(Spot { rows: changed, row, column: 0 })
   }
 
   found
 }
 
-pub fn Place.fits(self, scale: Scale, area: Rect, options: Options) -> Bool {
+pub fn Spot.fits(self, scale: Scale, area: Rect, options: Options) -> Bool {
   rooms = @rows.map(row => row.map(window => scale.room(window, options)))
   gap = options.gap
   rooms.all(row => row.sum(room => room.width + gap) - gap <= area.width)
     and rooms.sum(row => (row.map(room => room.height).max() else 0) + gap) - gap <= area.height
 }
 
-pub fn Place.is_with_group(self) -> Bool {
+pub fn Spot.is_with_group(self) -> Bool {
   window = @rows[@row][@column]
   @rows[@row].any(other => other.id != window.id and are_grouped(other, window))
 }
@@ -122,7 +122,7 @@ fn cost_to_clear(
 
 // Tries every pixel, at the scale that the layout has. Returns the least that the others can slide
 // in all, and then the least squared distance from the preview's center to the target.
-pub fn Place.least_moves(
+pub fn Spot.least_moves(
   self,
   layout: Layout,
   scale: Scale,
