@@ -1,6 +1,8 @@
 import overview { Extent, Options, Rect, Window, arrange }
 import random
-import ./helpers { Count, center_y, desktop, expect_rules, grouped_desktop, numbered, screen }
+import ./helpers {
+  Count, center_y, desktop, expect_rules, grouped_desktop, high, low, numbered, renumbered, screen,
+}
 
 test "no windows make an empty overview" {
   expect arrange([], Rect(0, 0, 0, 0)).previews.is_empty()
@@ -90,7 +92,7 @@ test "any input is arranged by the rules, or has no room" (
   area: Rect,
   options: Options,
 ) {
-  windows = List.filled_by(drawn.size, id => Window { ..drawn[id], id })
+  windows = renumbered(drawn)
   layout = arrange(windows, area, options) catch problem {
     expect problem == :no_room
 
@@ -107,7 +109,6 @@ test "any input is arranged by the rules, or has no room" (
 }
 
 test "the largest coordinates don't overflow" {
-  (low, high) = (-2_147_483_648, 2_147_483_647)
   windows = numbered([Rect(low, low, high, high), Rect(0, 0, high, high), Rect(high, high, 0, 0)])
   area = each(Rect(low, low, high, high), Rect(0, 0, high, high), screen)
   expect_rules(arrange(windows, area), windows, area)

@@ -1,9 +1,9 @@
 // Exact answers at the edges of the rules, as the owner gave them. Ids count from 1.
 import overview { Extent, Layout, Options, Rect, Window, arrange }
-import ./helpers { arranged, enlarged, frames_by_id, ids_by_row }
+import ./helpers { arranged, captioned, enlarged, frames_by_id, ids_by_row }
 
 fn from_one(frames: [Rect], caption: Extent = Extent(0, 0)) -> List<Window> {
-  List.filled_by(frames.size, at => Window { id: at + 1, frame: frames[at], caption })
+  captioned(frames, caption: caption)
 }
 
 fn problem_with(windows: [Window]) -> Text {

@@ -1,12 +1,6 @@
 import overview { Layout, Options, Rect, arrange }
 import random
-import ./helpers { Count, desktop, expect_rules, grouped_desktop, numbered, screen, travel }
-
-// Squares of 100 pixels, 10 apart, in a grid that they fill.
-fn grid(columns: Size, rows: Size) -> Layout {
-  windows = numbered(List.filled(columns * rows, Rect(0, 0, 1000, 1000)))
-  arrange(windows, Rect(0, 0, 110 * columns - 10, 110 * rows - 10), Options { gap: 10 })
-}
+import ./helpers { Count, desktop, expect_rules, grid, grouped_desktop, numbered, screen, travel }
 
 fn corners(layout: Layout) -> List<(Int, Int)> {
   layout.previews.map(preview => (Int(preview.frame.x), Int(preview.frame.y)))

@@ -1,7 +1,7 @@
 import overview { Extent, Layout, Options, Preview, Rect, Window, arrange }
 import ./helpers {
-  arranged, corner_windows, enlarged, gap_of_20, ids_by_row, inside_margins, not_afresh, numbered,
-  screen, small_screen,
+  arranged, corner_windows, enlarged, gap_of_20, grid, ids_by_row, inside_margins, not_afresh,
+  numbered, screen, small_screen,
 }
 
 // Leaves window 0 at (255, 150, 490, 300).
@@ -115,15 +115,6 @@ test "with no gap to spread into, it stays as it is" {
   layout = arrange(windows, Rect(0, 0, 300, 300), Options { gap: 0 })
   id = each(0..9)
   expect layout.enlarged(id, 10) == layout.preview(id)
-}
-
-// Squares of 100 pixels, 10 apart, in a grid that they fill with their captions.
-fn grid(columns: Size, rows: Size, caption: Extent) -> Layout {
-  frame = Rect(0, 0, 1000, 1000)
-  windows = List.filled_by(columns * rows, id => Window { id, frame, caption })
-  (width, height) = (max(100, caption.width) + 10, 110 + caption.height)
-  area = Rect(0, 0, width * columns - 10, height * rows - 10)
-  arrange(windows, area, Options { gap: 10, caption_gap: 0 })
 }
 
 test "it keeps off the caption above, and keeps its own off the preview below" {

@@ -1,7 +1,7 @@
 // Enlarges previews in any overview, against the rules and a model that tries every position.
 import overview { Extent, Growth, Layout, Options, Preview, Rect, Window, arrange }
 import random
-import ./helpers { overlap }
+import ./helpers { draw_small_area, draw_small_options, high, low, overlap, renumbered }
 import ./model { scaled }
 
 fn contains(outer: Rect, inner: Rect) -> Bool {
@@ -143,14 +143,8 @@ fn is_stopped(layout: Layout, was: Preview, now: Preview) -> Bool {
 // Sizes are small, so that the model can try every pixel, and edges often line up.
 fn draw_overview(seed: u32) -> Layout {
   var rng = random.new(seed)
-  area = Rect(rng.below(20) - 10, rng.below(20) - 10, 60 + rng.below(90), 30 + rng.below(70))
-  options = Options {
-    gap: rng.below(6),
-    caption_gap: rng.below(3),
-    recognizable_size: rng.below(30),
-    trim_captions_to: if rng.below(3) == 0 { rng.below(40) } else { none },
-  }
-
+  area = draw_small_area(edit rng)
+  options = draw_small_options(edit rng)
   var layout = arrange([], area, options)
   for _ in 0..1 + rng.below(30) {
     window = Window {
@@ -239,7 +233,7 @@ test "any input keeps the rules" (
   a: Growth,
   b: Growth,
 ) {
-  distinct = List.filled_by(windows.size, id => Window { ..windows[id], id })
+  distinct = renumbered(windows)
   layout = arrange(distinct, area, options) catch _ { return }
   for was in layout.previews {
     _ = expect_enlarged(layout, was, max(a, b), expect_enlarged(layout, was, min(a, b), was))
@@ -247,7 +241,6 @@ test "any input keeps the rules" (
 }
 
 test "the largest coordinates don't overflow" {
-  (low, high) = (-2_147_483_648, 2_147_483_647)
   frames = [
     Rect(low, low, high, high),
     Rect(0, 0, high, high / 3),

@@ -1,24 +1,11 @@
 // A new overview's longest preview is never under four fifths of the best length.
 import overview { Extent, Layout, Options, Rect, Window, arrange }
 import random
-import ./helpers { Count, desktop, expect_rules, grouped_desktop, ids_by_row }
+import ./helpers {
+  Count, captioned, desktop, expect_rules, grouped_desktop, ids_by_row, inside_margins,
+  longest_side, renumbered,
+}
 import ./model { best_length }
-
-const area = Rect(40, 40, 1840, 1000)
-
-// Ids count from 1. If there's a group size, that many windows at a time form a group.
-fn titled(frames: [Rect], group_size: Int?) -> List<Window> {
-  List.filled_by(frames.size, at => Window {
-    id: at + 1,
-    frame: frames[at],
-    caption: Extent(150, 20),
-    group: group_size.map(size => at / size),
-  })
-}
-
-fn longest_side(layout: Layout) -> Int {
-  layout.previews.map(preview => max(preview.frame.width, preview.frame.height)).max() else 0
-}
 
 const eight_frames = [
   Rect(400, 0, 900, 1000),
@@ -51,25 +38,25 @@ const twelve_frames = [Rect(0, 30, 1920, 1050); 12]
 
 test "windows in pairs reach the floor" {
   (windows, floor) = each(
-    (titled(eight_frames, 2), 414),
-    (titled(six_frames, 2), 462),
-    (titled(four_frames, 2), 493),
+    (captioned(eight_frames, 2), 414),
+    (captioned(six_frames, 2), 462),
+    (captioned(four_frames, 2), 493),
   )
 
-  layout = arrange(windows, area)
-  expect_rules(layout, windows, area)
+  layout = arrange(windows, inside_margins)
+  expect_rules(layout, windows, inside_margins)
   expect longest_side(layout) >= floor
 }
 
 test "windows without groups reach the floor too" {
   // Side by side, they allow 1090. One above the other is nearer to home, but only allows 853.
-  windows = titled([Rect(500, 0, 1200, 800), Rect(600, 500, 800, 500)], none)
-  expect longest_side(arrange(windows, area)) >= 872
+  windows = captioned([Rect(500, 0, 1200, 800), Rect(600, 500, 800, 500)])
+  expect longest_side(arrange(windows, inside_margins)) >= 872
 }
 
 test "the floor is exactly four fifths, and isn't rounded down" {
   // One above the other, these are nearer to home. Side by side, they allow the best length.
-  windows = titled([Rect(500, 0, 1200, 800), Rect(600, 500, 800, 500)], none)
+  windows = captioned([Rect(500, 0, 1200, 800), Rect(600, 500, 800, 500)])
   (width, height, best, expected) = each(
     (1799, 999, 1065, 852),  // Exactly four fifths is enough.
     (1801, 1000, 1066, 853),
@@ -82,7 +69,7 @@ test "the floor is exactly four fifths, and isn't rounded down" {
 }
 
 test "four pairs take two rows of four, with each pair in one row" {
-  rows = ids_by_row(arrange(titled(eight_frames, 2), area))
+  rows = ids_by_row(arrange(captioned(eight_frames, 2), inside_margins))
   expect rows.map(row => row.sorted()) == [[1, 2, 5, 6], [3, 4, 7, 8]]
 }
 
@@ -95,28 +82,28 @@ test "the floor doesn't cut a group that can stay whole above it" {
     Rect(400, 0, 900, 1000),
   ]
 
-  layout = arrange(titled(frames, 3), area)
+  layout = arrange(captioned(frames, 3), inside_margins)
   expect ids_by_row(layout) == [[2, 4, 1, 3]]
   expect longest_side(layout) == 504
 }
 
 test "a row for each group is preferred to larger previews, above the floor" {
-  layout = arrange(titled(twelve_frames, 3), area)
+  layout = arrange(captioned(twelve_frames, 3), inside_margins)
   expect ids_by_row(layout) == [[1, 2, 3], [4, 5, 6], [7, 8, 9], [10, 11, 12]]
   expect layout.previews.all(preview => preview.frame.extent() == Extent(377, 206))
 }
 
 test "the floor doesn't disturb windows without groups that reach it" {
-  layout = arrange(titled(eight_frames, none), area)
+  layout = arrange(captioned(eight_frames), inside_margins)
   expect ids_by_row(layout) == [[2, 6, 3, 5], [1, 7, 4, 8]]
   expect layout.preview(6)?.frame == Rect(417, 121, 530, 353)
 }
 
 test "the model agrees with best lengths that were worked out elsewhere" {
-  expect best_length(titled(eight_frames, 2), area, Options {}) == 517
-  expect best_length(titled(six_frames, 2), area, Options {}) == 577
-  expect best_length(titled(four_frames, 2), area, Options {}) == 616
-  expect best_length(titled(twelve_frames, 3), area, Options {}) == 442
+  expect best_length(captioned(eight_frames, 2), inside_margins, Options {}) == 517
+  expect best_length(captioned(six_frames, 2), inside_margins, Options {}) == 577
+  expect best_length(captioned(four_frames, 2), inside_margins, Options {}) == 616
+  expect best_length(captioned(twelve_frames, 3), inside_margins, Options {}) == 442
 }
 
 // Windows are refused only if no rows fit, and otherwise they're arranged at the floor or above.
@@ -144,7 +131,7 @@ fn office(edit rng: random.Rng) -> List<Window> {
 
 test "an everyday desktop reaches the floor" (seed: u32) {
   var rng = random.new(seed)
-  for _ in 0..5 { expect_floor(office(edit rng), area, Options {}) }
+  for _ in 0..5 { expect_floor(office(edit rng), inside_margins, Options {}) }
 }
 
 test "an untidy desktop reaches the floor in any area, with or without groups" (
@@ -169,11 +156,11 @@ test "any input reaches the floor, or has no rows that fit" (
   room: Rect,
   options: Options,
 ) {
-  expect_floor(List.filled_by(drawn.size, id => Window { ..drawn[id], id }), room, options)
+  expect_floor(renumbered(drawn), room, options)
 }
 
 test "windows with no size have a best length of nothing, and still fit" {
-  windows = titled([Rect(5, 5, 0, 0); 4], each(2, none))
-  expect best_length(windows, area, Options {}) == 0
-  expect_floor(windows, area, Options {})
+  windows = captioned([Rect(5, 5, 0, 0); 4], each(2, none))
+  expect best_length(windows, inside_margins, Options {}) == 0
+  expect_floor(windows, inside_margins, Options {})
 }

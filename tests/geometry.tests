@@ -1,11 +1,9 @@
 import overview { Rect }
+import ./helpers { high, low }
 
 test "a window whose far edge doesn't fit in 32 bits is turned down, and doesn't panic" {
   expect Rect.of(2_147_483_600, 0, 800, 600) is none
 }
-
-const low = -2_147_483_648
-const high = 2_147_483_647
 
 test "numbers make a rectangle exactly when no size is negative and all edges fit in 32 bits" {
   start = each(Int.min_value(), low - 1, low, -1, 0, 1, high, high + 1, Int.max_value())

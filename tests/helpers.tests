@@ -15,6 +15,10 @@ pub const corner_windows = numbered([
   Rect(700, 400, 300, 200),
 ])
 
+// The limits of 32 bits.
+pub const low = -2_147_483_648
+pub const high = 2_147_483_647
+
 pub type Count = Int where 1 <= it <= 40
 
 // Each window's id is its position in `frames`.
@@ -22,10 +26,19 @@ pub fn numbered(frames: [Rect]) -> List<Window> {
   List.filled_by(frames.size, id => Window { id, frame: frames[id] })
 }
 
-// Ids count from 1, and each window has a caption of an everyday size.
-pub fn captioned(frames: [Rect]) -> List<Window> {
+// The same windows, each with its position as its id.
+pub fn renumbered(windows: [Window]) -> List<Window> {
+  List.filled_by(windows.size, id => Window { ..windows[id], id })
+}
+
+// Ids count from 1. If there's a group size, that many windows at a time form a group.
+pub fn captioned(
+  frames: [Rect],
+  group_size: Int? = none,
+  caption: Extent = Extent(150, 20),
+) -> List<Window> {
   List.filled_by(frames.size, at => {
-    Window { id: at + 1, frame: frames[at], caption: Extent(150, 20) }
+    Window { id: at + 1, frame: frames[at], caption, group: group_size.map(size => at / size) }
   })
 }
 
@@ -55,7 +68,34 @@ pub fn grouped_desktop(seed: u32, count: Size) -> List<Window> {
   })
 }
 
+// These are small, so that a model can try every pixel.
+pub fn draw_small_area(edit rng: random.Rng) -> Rect {
+  Rect(rng.below(20) - 10, rng.below(20) - 10, 60 + rng.below(90), 30 + rng.below(70))
+}
+
+pub fn draw_small_options(edit rng: random.Rng) -> Options {
+  Options {
+    gap: rng.below(6),
+    caption_gap: rng.below(3),
+    recognizable_size: rng.below(30),
+    trim_captions_to: if rng.below(3) == 0 { rng.below(40) } else { none },
+  }
+}
+
 pub fn arranged(windows: [Window]) -> Layout { arrange(windows, small_screen, gap_of_20) }
+
+// Squares of 100 pixels, 10 apart, in a grid that they fill with their captions.
+pub fn grid(columns: Size, rows: Size, caption: Extent = Extent(0, 0)) -> Layout {
+  frame = Rect(0, 0, 1000, 1000)
+  windows = List.filled_by(columns * rows, id => Window { id, frame, caption })
+  (width, height) = (max(100, caption.width) + 10, 110 + caption.height)
+  area = Rect(0, 0, width * columns - 10, height * rows - 10)
+  arrange(windows, area, Options { gap: 10, caption_gap: 0 })
+}
+
+pub fn longest_side(layout: Layout) -> Int {
+  layout.previews.map(preview => max(preview.frame.width, preview.frame.height)).max() else 0
+}
 
 pub fn ids_by_row(layout: Layout) -> List<List<Int>> {
   layout.previews.chunks_by(preview => preview.row).map(row => row.map(each => each.window.id))

@@ -1,9 +1,12 @@
 // Any mix of openings, changes and closes.
 import overview { Extent, Layout, Options, Rect, Update, Window, arrange }
 import random
-import ./helpers { expect_rules, ids_by_row, not_afresh }
+import ./helpers {
+  draw_small_area, draw_small_options, expect_rules, high, ids_by_row, longest_side, low,
+  not_afresh,
+}
 import ./model { best_length, life_size }
-import ./steady_model { Spot, Scale, home, longest, middle, spots, scale_of_new }
+import ./steady_model { Scale, Spot, home, middle, scale_of_new, spots }
 
 fn open_or_change(layout: Layout, window: Window) -> Update {
   if layout.preview(window.id) is none {
@@ -31,14 +34,8 @@ fn draw_window(edit rng: random.Rng, id: Int, largest: Int) -> Window {
 
 test "each step does what the model says" (seed: u32) {
   var rng = random.new(seed)
-  area = Rect(rng.below(20) - 10, rng.below(20) - 10, 60 + rng.below(90), 30 + rng.below(70))
-  options = Options {
-    gap: rng.below(6),
-    caption_gap: rng.below(3),
-    recognizable_size: rng.below(30),
-    trim_captions_to: if rng.below(3) == 0 { rng.below(40) } else { none },
-  }
-
+  area = draw_small_area(edit rng)
+  options = draw_small_options(edit rng)
   largest = 10 + rng.below(120)
   first = List.filled_by(rng.below(6), id => draw_window(edit rng, id, largest))
   var layout = arrange(first, area, options) catch _ { arrange([], area, options) }
@@ -95,7 +92,7 @@ fn expect_step(before: Layout, scale: Scale, window: Window, options: Options) -
 
 fn is_at_floor(layout: Layout, options: Options) -> Bool {
   windows = layout.previews.map(preview => preview.window)
-  5 * longest(layout) >= 4 * (best_length(windows, layout.area, options) else 0)
+  5 * longest_side(layout) >= 4 * (best_length(windows, layout.area, options) else 0)
 }
 
 fn expect_centered_rows(layout: Layout) {
@@ -166,7 +163,6 @@ test "any input keeps the rules, or has no room" (steps: [Step], area: Rect, opt
 }
 
 test "the largest coordinates don't overflow" {
-  (low, high) = (-2_147_483_648, 2_147_483_647)
   frames = [Rect(low, low, high, high), Rect(0, 0, high, high), Rect(high, high, 0, 0)]
   area = each(Rect(low, low, high, high), Rect(0, 0, high, high))
   options = Options { gap: each(0, high / 4) }

@@ -1,16 +1,13 @@
 // A slow, plain account of opening and changing a window. It shares no code with the package.
 import overview { Extent, Layout, Options, Preview, Rect, Window }
+import ./helpers { longest_side }
 import ./model { are_grouped, life_size, scaled }
 
 // Windows shrink by `shown` over `real`, and small ones stop at `stop`.
 pub data Scale { shown: Int, real: Int, stop: Int }
 
-pub fn longest(layout: Layout) -> Int {
-  layout.previews.map(preview => max(preview.frame.width, preview.frame.height)).max() else 0
-}
-
 pub fn scale_of_new(layout: Layout, options: Options) -> Scale {
-  (shown, real) = (longest(layout), life_size(layout.previews.map(preview => preview.window)))
+  (shown, real) = (longest_side(layout), life_size(layout.previews.map(preview => preview.window)))
   if shown == real {
     return Scale { shown: 1, real: 1, stop: options.recognizable_size }
   }
