@@ -1,7 +1,8 @@
 // Enlarges a preview in large overviews. Each call is timed against closing the same window, so
 // that the machine's speed doesn't matter.
 import overview { Extent, Layout, Options, Rect, Window, arrange }
-import random
+import /bench/desktops { scattered, square_for }
+import /bench/timing { timed }
 
 // The aim is about 1. The rest is for a busy machine, and a step that's quadratic takes far more.
 const max_slowdown = 4
@@ -10,36 +11,28 @@ const max_slowdown = 4
 type Shape = scattered | row | cascade
 
 fn desktop(shape: Shape, count: Size) -> List<Window> {
-  var rng = random.new(1)
-  List.filled_by(count, id => {
-    frame = match shape {
-      :scattered => Rect(rng.below(9000), rng.below(9000), 1 + rng.below(2000), 1 + rng.below(1200))
-      :row => Rect(230 * id, 0, 400, 400)
-      :cascade => Rect(300 * id, 300 * id, 200, 200)
-    }
-
-    Window { id, frame, caption: Extent(80, 16) }
-  })
+  caption = Extent(80, 16)
+  match shape {
+    :scattered => scattered(count).map(window => Window { ..window, caption })
+    :row => List.filled_by(count, id => Window { id, frame: Rect(230 * id, 0, 400, 400), caption })
+    :cascade =>
+      List.filled_by(count, id => Window { id, frame: Rect(300 * id, 300 * id, 200, 200), caption })
+  }
 }
 
 fn area_for(shape: Shape, count: Size) -> Rect {
   match shape {
-    :scattered => Rect(0, 0, 150 * count.isqrt(), 150 * count.isqrt())
+    :scattered => square_for(count)
     :row => Rect(0, 0, 224 * count, 300)
     :cascade => Rect(0, 0, 300 * count, 300 * count)
   }
 }
 
-// A busy machine can hold up one call, so this takes the fastest of several.
+// The call says whether its answer was right.
 fn time(call: fn() -> Bool) -> Duration {
-  var least = 1h
-  for _ in 0..9 {
-    started = Clock.monotonic()
-    if not call() { panic("the call gave the wrong answer") }
-    least = min(least, Clock.monotonic() - started)
-  }
-
-  least
+  (taken, is_right) = timed(() => call(), tries: 9)
+  if not is_right { panic("the call gave the wrong answer") }
+  taken
 }
 
 // The last window's preview grows past the level of a diagonal one, at any size of pixel.

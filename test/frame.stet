@@ -1,5 +1,6 @@
 // Arranges twelve windows, which has to fit in a frame even where their cuts are all tried.
 import overview { Rect, Window, arrange }
+import /bench/timing { timed }
 
 const frame_time = 16ms
 
@@ -25,15 +26,8 @@ fn main() -> u8 {
     Window { id, frame, group }
   })
 
-  // A busy machine can hold up one call, so this takes the fastest of many.
-  var least = 1h
-  for _ in 0..100 {
-    started = Clock.monotonic()
-    layout = arrange(windows, Rect(0, 0, 1850, 1000))
-    least = min(least, Clock.monotonic() - started)
-    if layout.previews.size != windows.size { panic("each window has a preview") }
-  }
-
-  Console.print("{windows.size} windows were arranged in {least}")
-  if least < frame_time { 0 } else { 1 }
+  (taken, layout) = timed(() => arrange(windows, Rect(0, 0, 1850, 1000)), tries: 100)
+  if layout.previews.size != windows.size { panic("each window has a preview") }
+  Console.print("{windows.size} windows were arranged in {taken}")
+  if taken < frame_time { 0 } else { 1 }
 }

@@ -1,7 +1,8 @@
 // Opens and changes a window in large overviews. Each call is timed against arranging the same
 // windows, so that the machine's speed doesn't matter.
 import overview { Extent, Layout, Rect, Window, arrange }
-import random
+import /bench/desktops { scattered, square_for }
+import /bench/timing { timed }
 
 // The aim is about 2. The rest is for a busy machine, and a step that's quadratic takes far more.
 const max_slowdown = 8
@@ -10,22 +11,17 @@ type Shape = scattered | column | row | points
 type Outcome = held | fell | afresh
 
 fn desktop(shape: Shape, count: Size) -> List<Window> {
-  var rng = random.new(1)
-  List.filled_by(count, id => {
-    frame = match shape {
-      :scattered => Rect(rng.below(9000), rng.below(9000), 1 + rng.below(2000), 1 + rng.below(1200))
-      :column => Rect(0, 230 * id, 200, 200)
-      :row => Rect(230 * id, 0, 200, 200)
-      :points => Rect(0, 30_000 * id, 1, 1)
-    }
-
-    Window { id, frame }
-  })
+  match shape {
+    :scattered => scattered(count)
+    :column => List.filled_by(count, id => Window { id, frame: Rect(0, 230 * id, 200, 200) })
+    :row => List.filled_by(count, id => Window { id, frame: Rect(230 * id, 0, 200, 200) })
+    :points => List.filled_by(count, id => Window { id, frame: Rect(0, 30_000 * id, 1, 1) })
+  }
 }
 
 fn area_for(shape: Shape, count: Size) -> Rect {
   match shape {
-    :scattered => Rect(0, 0, 150 * count.isqrt(), 150 * count.isqrt())
+    :scattered => square_for(count)
     :column => Rect(0, 0, 200, 224 * count)
     :row => Rect(0, 0, 224 * count, 200)
     :points => Rect(0, 0, 100, 30_000 * count)
@@ -33,11 +29,14 @@ fn area_for(shape: Shape, count: Size) -> Rect {
 }
 
 // Returns how long the call took, and what came of it.
-fn show(layout: Layout, window: Window) -> (Duration, Outcome) {
+fn show(layout: Layout, window: Window, limit: Duration) -> (Duration, Outcome) {
   is_new = layout.preview(window.id) is none
-  started = Clock.monotonic()
-  update = if is_new { layout.with_opened(window) } else { layout.with_changed(window) }
-  taken = Clock.monotonic() - started
+  (taken, update) = timed(
+    () => if is_new { layout.with_opened(window) } else { layout.with_changed(window) },
+    tries: 2,
+    quick_enough: limit,
+  )
+
   if update.is_afresh { return (taken, :afresh) }
   has_held = width_of_others(update.layout, window) == width_of_others(layout, window)
   (taken, if has_held { :held } else { :fell })
@@ -52,20 +51,17 @@ fn main() -> u8 {
   var slow = 0, seen = Set<Outcome>()
   for shape in Shape.all {
     (windows, area) = (desktop(shape, count), area_for(shape, count))
-    started = Clock.monotonic()
-    layout = arrange(windows, area)
-    usual = Clock.monotonic() - started
+    (usual, layout) = timed(() => arrange(windows, area))
+    limit = usual * max_slowdown
 
     // The first id opens a window, and the second changes one.
     for id in [count, count / 2] {
       for thirtieths in [0, 1, 20] {
         caption = Extent(area.width * thirtieths / 30, area.height * thirtieths / 200)
         window = Window { id, frame: windows[count / 3].frame, caption }
-        (taken, outcome) = show(layout, window)
+        (taken, outcome) = show(layout, window, limit)
         seen.add(outcome)
-
-        // A busy machine can hold up one call, so a slow one is timed again.
-        if taken > usual * max_slowdown and show(layout, window).0 > usual * max_slowdown {
+        if taken > limit {
           Console.print("{shape.name}, {outcome.name}: took {taken}, and arranging {usual}")
           slow += 1
         }

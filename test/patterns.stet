@@ -1,35 +1,21 @@
 // Arranges desktops that aren't scattered at random. Each is timed against one that is, so that the
 // machine's speed doesn't matter.
 import overview { Rect, Window, arrange }
-import random
+import /bench/desktops { half_grouped, scattered, square_for }
+import /bench/timing { timed }
 
 // A step that's quadratic takes far more than this.
 const max_slowdown = 8
 
-fn square_for(count: Size) -> Rect { Rect(0, 0, 150 * count.isqrt(), 150 * count.isqrt()) }
-
-fn time_to_arrange(windows: [Window], area: Rect) -> Duration {
-  started = Clock.monotonic()
-  _ = arrange(windows, area)
-  Clock.monotonic() - started
-}
-
 fn usual_time(count: Size) -> Duration {
-  var rng = random.new(1)
-  scattered = List.filled_by(count, id => Window {
-    id,
-    frame: Rect(rng.below(9000), rng.below(9000), 1 + rng.below(2000), 1 + rng.below(1200)),
-    group: if id % 2 == 0 { id % 50 } else { none },
-  })
-
-  time_to_arrange(scattered, square_for(count))
+  windows = half_grouped(scattered(count))
+  timed(() => arrange(windows, square_for(count))).0
 }
 
 fn is_quick(name: Str, windows: [Window], area: Rect, usual: Duration) -> Bool {
-  // A busy machine can hold up one call, so a slow one is timed again.
-  if time_to_arrange(windows, area) <= usual * max_slowdown { return true }
-  taken = time_to_arrange(windows, area)
-  if taken <= usual * max_slowdown { return true }
+  limit = usual * max_slowdown
+  (taken, _) = timed(() => arrange(windows, area), tries: 2, quick_enough: limit)
+  if taken <= limit { return true }
   Console.print("{name} took {taken}, and as many scattered windows {usual}")
   false
 }
