@@ -34,10 +34,6 @@ data Wall { side: Side, distance: Distance }
 // Whether something is straight beside, above or below the preview, or off one of its corners.
 type Bearing = straight | diagonal
 
-// One pass over the obstacles. It walls off those with this bearing from the caption, and from the
-// frame too if it guards that.
-data Pass { bearing: Bearing, guards_frame: Bool }
-
 // The leeway of `preview`, which is the one at `at` or an enlargement of it, among the others.
 pub fn Leeway.new(preview: Preview, previews: [Preview], at: Size, area: Rect) -> Leeway {
   require at < previews.size
@@ -70,8 +66,8 @@ pub fn Leeway.new(preview: Preview, previews: [Preview], at: Size, area: Rect) -
 
   // What's straight ahead decides which way it slides, and so how it meets what's diagonal.
   guards_frame = is_frame_guarded(preview, previews[at])
-  leeway.avoid_others(previews, at, Pass { bearing: :straight, guards_frame })
-  leeway.avoid_others(previews, at, Pass { bearing: :diagonal, guards_frame })
+  leeway.avoid_others(previews, at, :straight, guards_frame)
+  leeway.avoid_others(previews, at, :diagonal, guards_frame)
   leeway
 }
 
@@ -107,14 +103,20 @@ pub fn alone_in(area: Rect, preview: Preview) -> Leeway {
 }
 
 // The nearest come first, since their walls usually keep it off the rest.
-fn Leeway.avoid_others(edit self, previews: [Preview], at: Size, pass: Pass) {
+fn Leeway.avoid_others(
+  edit self,
+  previews: [Preview],
+  at: Size,
+  bearing: Bearing,
+  guards_frame: Bool,
+) {
   require at < previews.size
   proved require every i, other in previews {
-    i == at or (@is_off(other.frame, pass) and @is_off(other.caption, pass))
+    i == at or (@is_off(other.frame, guards_frame) and @is_off(other.caption, guards_frame))
   }
 
   claim @is_at_most(old self)
-  claim if pass.bearing is :diagonal {
+  claim if bearing is :diagonal {
     every i, other in previews { i == at or @stays_off(other) }
   }
 
@@ -126,29 +128,29 @@ fn Leeway.avoid_others(edit self, previews: [Preview], at: Size, pass: Pass) {
     }
   }
 
-  for i in reverse 0..at { @avoid_preview(previews[i], pass) }
-  for i in at + 1..previews.size { @avoid_preview(previews[i], pass) }
+  for i in reverse 0..at { @avoid_preview(previews[i], bearing, guards_frame) }
+  for i in at + 1..previews.size { @avoid_preview(previews[i], bearing, guards_frame) }
 }
 
-fn Leeway.avoid_preview(edit self, other: Preview, pass: Pass) {
-  proved require @is_off(other.frame, pass) and @is_off(other.caption, pass)
+fn Leeway.avoid_preview(edit self, other: Preview, bearing: Bearing, guards_frame: Bool) {
+  proved require @is_off(other.frame, guards_frame) and @is_off(other.caption, guards_frame)
   claim @is_at_most(old self)
-  claim if pass.bearing is :diagonal { @stays_off(other) }
+  claim if bearing is :diagonal { @stays_off(other) }
   claim every pixels: Size {
     if (old self).centers(pixels) and are_spaced(@preview, other, (pixels + 1) / 2) {
       @centers(pixels)
     }
   }
 
-  @avoid(other.frame, pass)
-  @avoid(other.caption, pass)
+  @avoid(other.frame, bearing, guards_frame)
+  @avoid(other.caption, bearing, guards_frame)
 }
 
-// Keeps the frame and the caption off the obstacle, if it has the pass's bearing.
-fn Leeway.avoid(edit self, obstacle: Rect, pass: Pass) {
-  proved require @is_off(obstacle, pass)
+// Keeps the caption, and the frame if that's guarded, off the obstacle, if it has this bearing.
+fn Leeway.avoid(edit self, obstacle: Rect, bearing: Bearing, guards_frame: Bool) {
+  proved require @is_off(obstacle, guards_frame)
   claim @is_at_most(old self)
-  claim if pass.bearing is :diagonal { @clears(obstacle) }
+  claim if bearing is :diagonal { @clears(obstacle) }
   claim every pixels: Size {
     if (old self).centers(pixels) and is_away_from(@preview.bounds, obstacle, (pixels + 1) / 2) {
       @centers(pixels)
@@ -157,11 +159,11 @@ fn Leeway.avoid(edit self, obstacle: Rect, pass: Pass) {
 
   if obstacle.is_empty() { return }
   (frame, caption) = (@preview.frame, @preview.caption)
-  if pass.guards_frame {
+  if guards_frame {
     @heed_either(
       wall_across(frame, obstacle, :left, :right),
       wall_up_or_down(frame, obstacle),
-      pass.bearing,
+      bearing,
     )
   }
 
@@ -170,7 +172,7 @@ fn Leeway.avoid(edit self, obstacle: Rect, pass: Pass) {
     @heed_either(
       wall_across(caption, obstacle, :caption_left, :caption_right),
       wall_up_or_down(caption, obstacle),
-      pass.bearing,
+      bearing,
     )
   }
 }
@@ -253,10 +255,16 @@ fn Leeway.rank(self, wall: Wall) -> (Length, Length) {
   var walled = copy self
   walled.narrow(wall)
   (wider, taller) = (walled.most_across(), walled.up + walled.down)
-  centered = 2 * wall.distance + if @is_odd_pixel_away_from(wall.side) { 1 } else { 0 }
+
+  // A centered frame grows by twice a wall's distance before it reaches the wall, and by one more
+  // pixel if the odd one goes the other way. That goes down, and to the right unless there's no
+  // room there. A left wall is ranked with the extra pixel even then, which only sways a near tie.
+  odd_to_left = if @is_odd_pixel_left() { 1 } else { 0 }
   undisturbed = match wall.side {
-    :left | :right => @longest(min(wider, centered), taller)
-    :up | :down => @longest(wider, min(taller, centered))
+    :left => @longest(min(wider, 2 * wall.distance + 1), taller)
+    :right => @longest(min(wider, 2 * wall.distance + odd_to_left), taller)
+    :up => @longest(wider, min(taller, 2 * wall.distance + 1))
+    :down => @longest(wider, min(taller, 2 * wall.distance))
 
     // Even the first odd pixel can nudge a caption to the right.
     :caption_right if walled.is_odd_pixel_left() and not @is_odd_pixel_left() => @longest(0, taller)
@@ -264,13 +272,6 @@ fn Leeway.rank(self, wall: Wall) -> (Length, Length) {
   }
 
   (undisturbed, @longest(wider, taller))
-}
-
-// A centered frame grows by twice a wall's distance before it reaches the wall, and by one more
-// pixel if the odd one goes the other way. That goes down, and to the right unless there's no room
-// there. A left wall is ranked with the extra pixel even then, which only sways a near tie.
-fn Leeway.is_odd_pixel_away_from(self, side: Side) -> Bool {
-  side is :left | :up or (side is :right and @is_odd_pixel_left())
 }
 
 // How many pixels it has room to grow by.

@@ -43,10 +43,10 @@ spec fn Leeway.fits_32_bits(self) -> Bool {
 }
 
 // Whether it starts out to one side of the obstacle, so that a wall can keep it there.
-spec fn Leeway.is_off(self, obstacle: Rect, pass: Pass) -> Bool {
+spec fn Leeway.is_off(self, obstacle: Rect, guards_frame: Bool) -> Bool {
   Preview { frame, caption, .. } = @preview
   obstacle.is_empty()
-    or ((if pass.guards_frame { is_away_from(frame, obstacle, 0) } else { frame.is_empty() })
+    or ((if guards_frame { is_away_from(frame, obstacle, 0) } else { frame.is_empty() })
       and (caption.is_empty() or is_away_from(caption, obstacle, 0)))
 }
 
