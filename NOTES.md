@@ -59,4 +59,4 @@ Rules 1 to 7 hold in a new overview, and after any mix of openings, changes and 
 - An enlarged preview may touch another preview or caption, and its `bounds` may overlap another's. It never reaches past the near side of the next preview in its row.
 - It never jumps around a corner. If another preview or caption is diagonally in its way, it slides along the side of it that it meets. So it can be hemmed in sooner, or be further off center, than a jump would allow.
 - Its caption never passes through another preview or caption on its way down, but may slide off one and go on.
-- A caption with no width or height isn't drawn, so only the area stops it, and it's in nothing's way. The same goes for such a preview, except that it keeps its order in its row.
+- A caption with no width or height isn't drawn, so only the area stops it, and it's in nothing's way. The same goes for such a preview, except that it keeps its order in its row, and grows away from the others before it grows through them.

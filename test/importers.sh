@@ -65,25 +65,21 @@ else
   passes add "$work/copy" desktop/overview
 fi
 
-new_program "README.md's example" <<END
-$(sed -n '/^```stet$/,/^```$/p' "$package/README.md" | sed '1d;$d')
-END
-is_released_and_prints <<'END'
-draw 1 at Rect { x: 40, y: 287, width: 879, height: 565 }, titled at Rect { x: 389, y: 858, width: 180, height: 20 }
-draw 2 at Rect { x: 943, y: 318, width: 753, height: 502 }, titled at Rect { x: 1274, y: 826, width: 90, height: 20 }
-draw 3 at Rect { x: 1720, y: 542, width: 160, height: 80 }, titled at Rect { x: 1800, y: 622, width: 0, height: 0 }
-to the right of 1 is 2
-draw 1 at Rect { x: 40, y: 287, width: 879, height: 565 }, titled at Rect { x: 389, y: 858, width: 180, height: 20 }
-draw 1 at Rect { x: 40, y: 286, width: 884, height: 568 }, titled at Rect { x: 392, y: 860, width: 180, height: 20 }
-draw 1 at Rect { x: 40, y: 284, width: 889, height: 572 }, titled at Rect { x: 394, y: 862, width: 180, height: 20 }
-draw 1 at Rect { x: 40, y: 282, width: 894, height: 575 }, titled at Rect { x: 397, y: 863, width: 180, height: 20 }
-draw 1 at Rect { x: 40, y: 281, width: 899, height: 578 }, titled at Rect { x: 399, y: 865, width: 180, height: 20 }
-slide 1 to Rect { x: 428, y: 287, width: 879, height: 565 }
-slide 3 to Rect { x: 1331, y: 542, width: 160, height: 80 }
-move 1 to Rect { x: 40, y: 287, width: 879, height: 565 }
-move 4 to Rect { x: 943, y: 457, width: 439, height: 251 }
-move 3 to Rect { x: 1406, y: 542, width: 160, height: 80 }
-END
+# Prints one of README.md's blocks, given its language and its number among that language's.
+readme_block() {
+  awk -v fence='```'"$1" -v wanted="$2" '
+    /^```/ { inside = ($0 == fence && ++seen == wanted); next }
+    inside' "$package/README.md"
+}
+
+# Each example has to print the text that README.md shows for it.
+examples=$(grep -c '^```stet$' "$package/README.md")
+for number in $(seq "$examples"); do
+  readme_block stet "$number" > "$work/source"
+  readme_block text "$number" > "$work/shown"
+  new_program "README.md's example $number" < "$work/source"
+  is_released_and_prints < "$work/shown"
+done
 
 after_arranging "a program that opens a window" <<'END'
 fn go_on(layout: Layout) {
