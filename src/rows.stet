@@ -2,10 +2,8 @@
 part proofs/rows
 
 import ./bisection { Bisection }
-import ./cut_rules {
-  height_of, is_cut, row_height, row_start, row_width, rows_fit, stack_height, width_of,
-}
-import ./geometry { Coordinate, Extent, Length, Rect, doubled_center_x }
+import ./cut_rules { height_of, is_cut, row_height, row_start, row_width, rows_fit, width_of }
+import ./geometry { Coordinate, Extent, Rect, doubled_center_x }
 import ./homes { Homes }
 import ./input { Options, Window }
 import ./order_rules { is_top_to_bottom, only_one_order }
@@ -18,7 +16,7 @@ import ./scaling { Scaling, Zoom, life_size_of }
 import ./size_rules {
   Scale, can_fit, is_overview_of, is_to_scale, long_side_of, longest_preview, longest_window,
 }
-import ./spread { Item, Offset, spread }
+import ./spread { Item, spread }
 import ./tile { Tile, TileHeight }
 import ./wrap { Block }
 

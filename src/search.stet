@@ -2,7 +2,7 @@
 part proofs/search
 
 import ./breaks { even_breaks, existing_breaks, groups_cut, natural_breaks, outside_groups }
-import ./cut_rules { is_cut, row_height, row_width, rows_fit, stack_height }
+import ./cut_rules { is_cut, row_height, row_width, stack_height }
 import ./floor { floor_under }
 import ./geometry { Rect }
 import ./input { Options, Window }
@@ -16,7 +16,7 @@ import ./score { score }
 import ./size_rules {
   can_fit, is_overview_of, long_side_of, longest_preview, longest_window, reaches_floor,
 }
-import ./tightest { Wrapping, tightest_rows, tightest_whole_groups, wrap_windows }
+import ./tightest { Wrapping, tightest_rows, tightest_whole_groups }
 
 // Row counts are tried up to this far on each side of the one that allows the largest previews.
 const row_count_reach = 3

@@ -1,6 +1,6 @@
-import overview { Layout, Options, Rect, arrange }
+import overview { Layout, arrange }
 import random
-import ./helpers { Count, desktop, expect_rules, grid, grouped_desktop, numbered, screen, travel }
+import ./helpers { Count, desktop, expect_rules, grid, grouped_desktop, screen, travel }
 
 fn corners(layout: Layout) -> List<(Int, Int)> {
   layout.previews.map(preview => (Int(preview.frame.x), Int(preview.frame.y)))

@@ -1,5 +1,5 @@
 // A new overview's longest preview is never under four fifths of the best length.
-import overview { Extent, Layout, Options, Rect, Window, arrange }
+import overview { Extent, Options, Rect, Window, arrange }
 import random
 import ./helpers {
   Count, captioned, desktop, expect_rules, grouped_desktop, ids_by_row, inside_margins,

@@ -1,5 +1,5 @@
 // A slow, plain account of opening and changing a window. It shares no code with the package.
-import overview { Extent, Layout, Options, Preview, Rect, Window }
+import overview { Extent, Layout, Options, Rect, Window }
 import ./helpers { longest_side }
 import ./model { are_grouped, life_size, scaled }
 
