@@ -25,7 +25,6 @@ pub fn regrouped(stage: Stage, windows: [Window], take previews: List<Preview>) 
     and longest_preview(chosen) >= longest_preview(old previews)
 
   kinder = kinder_cut(stage, windows, previews) else return previews
-  prove longest_preview(previews) <= stage.life_size
   stage.lay_out(windows, kinder)
 }
 

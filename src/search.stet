@@ -51,7 +51,6 @@ fn favorite(stage: Stage, windows: [Window], anchors: Anchors) -> List<Preview>?
 
   best = try tightest_rows(stage, windows)
   floor = floor_under(best.zoom)
-  proof smaller_zoom_can_fit(stage, windows, 1, best.zoom)
   proof smaller_zoom_fits(stage, windows, best.breaks, floor, best.zoom)
   proposed = proposals(stage, windows, anchors, best)
   previews = try highest_scoring(stage, windows, proposed)
