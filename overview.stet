@@ -237,7 +237,7 @@ pub fn Layout.with_opened(self, window: Window) -> Update fails Problem {
   target = Target { x: homes.x(window), y: homes.y(window) }
   spots = spots_for_newcomer(@previews, window)
   arrival = Arrival { window, spots, target, area: @area, options: @options }
-  @settle(:opening, arrival, @previews, windows)
+  @steady_or_afresh(:opening, @settle(arrival, @previews, windows), windows)
 }
 
 // Returns the layout after a window gets a new rectangle, caption or group. It stays in its row,
@@ -281,7 +281,8 @@ pub fn Layout.with_changed(self, window: Window) -> Update fails Problem {
   prove windows == now_open
   proof lifting_hides_nothing(@previews, at, others, window, @gap)
   arrival = Arrival { window, spots, target, area: @area, options: @options }
-  @settle(:change, arrival, others, windows)
+  settled = @settle(arrival, others, windows)
+  @steady_or_afresh(:change, settled, windows)
 }
 
 // Whether this is `before` with a preview of the window among the others. Either the scale holds
@@ -306,20 +307,43 @@ spec fn Layout.is_steady(
     }
 }
 
-// Makes room for the arrival among the others, or arranges afresh if there's none, or if the floor
-// forbids it. `windows` are all that are now open.
-fn Layout.settle(self, step: Step, arrival: Arrival, others: [Preview], windows: [Window]) -> Update
-    fails Problem {
-  spec was_at_floor = reaches_floor(@previews, @previews.map(each => each.window), @area, @options)
-
+// Makes room for the arrival among the others, if it can. `windows` are all that are now open.
+fn Layout.settle(self, arrival: Arrival, others: [Preview], windows: [Window]) -> Layout? {
   proved require arrival.area == @area and arrival.options == @options
   proved require arrival.is_among(others, @scaling)
   proved require is_new_among(others, arrival.window)
+  claim if result is some(layout) {
+    (not layout.may_follow(self, windows)
+        or layout.is_steady(self, others, arrival.window, windows))
+      and any spot in arrival.spots { spot.is_taken(others, arrival.window, layout.previews) }
+  }
+
+  Settled { previews, scaling } = try arrival.settle(others, @scaling, windows)
+  prove every spot in arrival.spots {
+    if spot.is_taken(others, arrival.window, previews) {
+      has_distinct_ids(previews.map(each => each.window))
+        and is_insertion(others, arrival.window, previews, spot.at)
+    }
+  } by {
+    taking_inserts(spot, others, arrival.window, previews)
+  }
+
+  Layout { ..self, previews, scaling }
+}
+
+// Whether the scale has held, or else the longest preview is still at the floor.
+spec fn Layout.may_follow(self, before: Layout, windows: [Window]) -> Bool {
+  @scaling == before.scaling or reaches_floor(@previews, windows, before.area, before.options)
+}
+
+// Keeps the settled layout, or arranges afresh if there's none or the floor forbids it.
+fn Layout.steady_or_afresh(self, step: Step, take settled: Layout?, windows: [Window]) -> Update
+    fails Problem {
+  spec was_at_floor = reaches_floor(@previews, @previews.map(each => each.window), @area, @options)
+
   proved require has_distinct_ids(windows) and not windows.is_empty() and not @previews.is_empty()
   claim if succeeds and not result.is_afresh {
-    result.layout.is_steady(self, others, arrival.window, windows) and any spot in arrival.spots {
-      spot.is_taken(others, arrival.window, result.layout.previews)
-    }
+    result.layout == old settled and result.layout.may_follow(self, windows)
   }
 
   claim if succeeds and result.is_afresh { result.layout == arrange(windows, @area, @options) }
@@ -331,20 +355,13 @@ fn Layout.settle(self, step: Step, arrival: Arrival, others: [Preview], windows:
     (fails :no_room) and not can_fit(windows, @area, @options, 1)
   }
 
-  Settled { previews, scaling } =
-    arrival.settle(others, @scaling, windows) else return @afresh(windows)
-  prove every spot in arrival.spots {
-    if spot.is_taken(others, arrival.window, previews) {
-      has_distinct_ids(previews.map(each => each.window))
-        and is_insertion(others, arrival.window, previews, spot.at)
-    }
-  } by {
-    taking_inserts(spot, others, arrival.window, previews)
+  layout = settled else return @afresh(windows)
+  taken: Step = if layout.scaling == @scaling { step } else { :fall }
+  if floor_forbids(taken, @previews, layout.previews, windows, @area, @options) {
+    return @afresh(windows)
   }
 
-  taken: Step = if scaling == @scaling { step } else { :fall }
-  if floor_forbids(taken, @previews, previews, windows, @area, @options) { return @afresh(windows) }
-  Update { layout: Layout { ..self, previews, scaling }, is_afresh: false }
+  Update { layout, is_afresh: false }
 }
 
 fn Layout.afresh(self, windows: [Window]) -> Update fails Problem {
